@@ -1,0 +1,108 @@
+// Puts interleaved packets back together as pages.
+import ./packets { Magazine, Packet, RowNumber, RowText, header_row }
+
+// `header_at` is the position of the packet that opened the page. That packet is also its row 0.
+pub data Page { header_at: Size, magazine: Magazine, rows: Map<RowNumber, RowText> }
+
+// The pages are in the order of their headers.
+pub data Assembly { pages: List<Page>, discarded_rows: Int }
+
+spec fn is_header_in(packet: Packet, magazine: Int) -> Bool {
+  packet.row == 0 and packet.magazine == magazine
+}
+
+// Whether the packet at `at` is in the page's magazine, and arrived while the page was open.
+spec fn belongs_on(stream: [Packet], at: Int, header_at: Int) -> Bool {
+  0 <= header_at <= at < stream.size
+    and is_header_in(stream[header_at], stream[at].magazine)
+    and every since in header_at + 1..at + 1 {
+      not is_header_in(stream[since], stream[at].magazine)
+    }
+}
+
+spec fn comes_before_any_header(stream: [Packet], at: Int) -> Bool {
+  0 <= at < stream.size
+    and every earlier in 0..at + 1 { not is_header_in(stream[earlier], stream[at].magazine) }
+}
+
+// Whether the page has the last copy of each row that belongs on it, of the first `end` packets.
+spec fn has_last_copies(page: Page, stream: [Packet], end: Int) -> Bool {
+  end <= stream.size and every at in 0..end {
+    if belongs_on(stream, at, page.header_at) and is_last_copy(stream, at, page.header_at, end) {
+      page.rows.get(stream[at].row) == stream[at].text
+    }
+  }
+}
+
+spec fn is_last_copy(stream: [Packet], at: Int, header_at: Int, end: Int) -> Bool {
+  0 <= at < end <= stream.size and every later in at + 1..end {
+    not (belongs_on(stream, later, header_at) and stream[later].row == stream[at].row)
+  }
+}
+
+// Whether each of the page's rows was sent for that page, with that number and that text.
+spec fn has_only_own_rows(page: Page, stream: [Packet]) -> Bool {
+  every number, text in page.rows {
+    any at in 0..stream.size {
+      belongs_on(stream, at, page.header_at)
+        and stream[at].row == number
+        and stream[at].text == text
+    }
+  }
+}
+
+pub fn assemble(stream: [Packet]) -> Assembly {
+  // Each header opens one page, in its own magazine.
+  claim result.pages.map(page => page.header_at)
+    == range_list(0, stream.size).filter(at => stream[at].row == 0)
+  claim every page in result.pages {
+    page.header_at < stream.size and is_header_in(stream[page.header_at], page.magazine)
+  }
+
+  claim every page in result.pages { has_last_copies(page, stream, stream.size) }
+  claim result.discarded_rows
+    == range_list(0, stream.size).count(at => comes_before_any_header(stream, at))
+
+  // No page shows text that was meant for another.
+  claim every page in result.pages { has_only_own_rows(page, stream) }
+
+  var pages = List<Page>(), discarded_rows = 0
+  var open_pages = Map<Magazine, Size>()  // each magazine's open page, as a position in `pages`
+  for at, packet in stream {
+    invariant pages.map(page => page.header_at)
+      == range_list(0, at).filter(each => stream[each].row == 0)
+    invariant every page in pages {
+      page.header_at < at and is_header_in(stream[page.header_at], page.magazine)
+    }
+
+    invariant every magazine, open in open_pages {
+      open < pages.size and pages[open].magazine == magazine
+    }
+
+    invariant every earlier in 0..at {
+      if stream[earlier].row == 0 { open_pages.has(stream[earlier].magazine) }
+    }
+
+    invariant every index, page in pages {
+      (open_pages.get(page.magazine) == index)
+        == every since in page.header_at + 1..at { not is_header_in(stream[since], page.magazine) }
+    }
+
+    invariant every page in pages { has_last_copies(page, stream, at) }
+    invariant every page in pages { has_only_own_rows(page, stream) }
+    invariant discarded_rows
+      == range_list(0, at).count(each => comes_before_any_header(stream, each))
+
+    if packet.row == header_row {
+      open_pages[packet.magazine] = pages.size
+      pages.push(Page { header_at: at, magazine: packet.magazine, rows: Map() })
+    }
+
+    match open_pages.get(packet.magazine) {
+      some(open) => pages[open].rows[packet.row] = packet.text
+      none => discarded_rows += 1
+    }
+  }
+
+  Assembly { pages, discarded_rows }
+}
