@@ -58,8 +58,32 @@ pub Captures is row_ids.Table {
   fn column() -> row_ids.Column { Captures.whole().ids_in("id") }
 }
 
+pub type Pages {}
+
+Pages is tables.OfParent {
+  Parent = Captures
+  name = "page"
+  parent_column = "capture_id"
+}
+
+pub type PageRows {}
+
+PageRows is tables.OfParent {
+  Parent = Captures
+  name = "page_row"
+  parent_column = "capture_id"
+}
+
 pub fn accounts_for_staff(staff: Staff<Text>) -> sql.Writable<Accounts, sql.Everyone> {
   Accounts.whole().for_staff(staff)
 }
 
 pub fn captures(archivist: auth.Owner) -> sql.Writable<Captures> { Captures.writable(archivist) }
+
+pub fn pages(archivist: auth.Owner) -> sql.Writable<Pages, sql.Children> {
+  Pages.under(captures(archivist).as_parents()).writable()
+}
+
+pub fn page_rows(archivist: auth.Owner) -> sql.Writable<PageRows, sql.Children> {
+  PageRows.under(captures(archivist).as_parents()).writable()
+}

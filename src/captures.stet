@@ -9,6 +9,7 @@ import server/row
 import server/row_ids { Id }
 import server/verbs { Verbs }
 import ./access { Captures }
+import ./decoding
 
 const max_capture_bytes = 10_000_000
 const max_form_overhead = 65_536  // for the form's boundaries and headers
@@ -18,12 +19,41 @@ type FileName = Text where it.char_count() <= 255
 pub fn add_routes(edit router: http.Router<Text>) {
   uploads = http.Options { max_body: max_capture_bytes + max_form_overhead }
   router.with(uploads, group => group.change("POST /captures", upload))
+  router.query("GET /captures/:id", show)
 }
 
-data Capture is Json, Row { id: Id<Captures>, file_name: Text, size: Int, uploaded_at: Moment }
+type Status = waiting | decoded
+Status is Row
 
-// Every column but the content, which is large.
-const capture_columns: Sql = "id, file_name, size, uploaded_at"
+// The last five fields are none until it has been decoded.
+data Capture is Row {
+  id: Id<Captures>,
+  file_name: Text,
+  size: Int,
+  uploaded_at: Moment,
+  status: Status,
+  decoded_at: Moment?,
+  pages: Int?,
+  discarded_rows: Int?,
+  unreadable_packets: Int?,
+  trailing_bytes: Int?,
+}
+
+Capture is Json
+
+// This leaves out their content, which is large.
+fn summaries(caller: SignedIn<Text>) -> sql.Rows<Capture> {
+  """
+    select id, file_name, size, uploaded_at,
+      case when decoded_at is null then 'waiting' else 'decoded' end as status,
+      decoded_at, pages, discarded_rows, unreadable_packets, trailing_bytes
+    from {access.captures(caller.owner())}
+    """
+}
+
+fn show(caller: SignedIn<Text>, edit tx: Tx, id: Id<Captures>) -> Capture {
+  error.found(tx.find<Capture>(summaries(caller), id))
+}
 
 fn upload(caller: SignedIn<Text>, edit tx: Tx, form: multipart.Form) -> Accepted<Capture> {
   file = form.file("capture") else fail error.bad_request("Send a file in the field `capture`.")
@@ -31,8 +61,10 @@ fn upload(caller: SignedIn<Text>, edit tx: Tx, form: multipart.Form) -> Accepted
     else fail error.bad_request("The file's name is over 255 characters.")
   if file.content.size > max_capture_bytes { fail error.new(413, code: "too_large") }
 
-  Accepted(row.required(tx.execute_one<Capture>("""
+  id = row.required(tx.execute_one<Id<Captures>>("""
     insert into {access.captures(caller.owner())} (file_name, content)
-    values ({file_name}, {file.content}) returning {capture_columns}
-    """)))
+    values ({file_name}, {file.content}) returning id
+    """))
+  decoding.schedule(edit tx, caller.owner(), id.value)
+  Accepted(show(caller, edit tx, id))
 }

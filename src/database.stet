@@ -38,5 +38,29 @@ pub Migrations is db.Schema {
         create index capture_by_archivist on capture (archivist_id, id)
         """,
     ),
+    db.step(
+      "create_page",
+      """
+        alter table capture
+          add decoded_at timestamptz,
+          add pages bigint,
+          add discarded_rows bigint,
+          add unreadable_packets bigint,
+          add trailing_bytes bigint,
+          add constraint counted_when_decoded check (
+            num_nulls(decoded_at, pages, discarded_rows, unreadable_packets, trailing_bytes) in (0, 5));
+        create table page (
+          capture_id bigint not null references capture on delete cascade,
+          number integer not null,
+          magazine smallint not null,
+          primary key (capture_id, number));
+        create table page_row (
+          capture_id bigint not null references capture on delete cascade,
+          page_number integer not null,
+          number smallint not null,
+          text text not null constraint forty_characters check (char_length(text) = 40),
+          primary key (capture_id, page_number, number))
+        """,
+    ),
   ]
 }

@@ -14,10 +14,12 @@ import ./access { Role }
 import ./accounts
 import ./captures
 import ./database
+import ./decoding
 
 fn add_routes(edit router: http.Router<Text>) {
   accounts.add_routes(edit router)
   captures.add_routes(edit router)
+  router.background(decoding.run)
   router.health("/healthz", () => true)
 }
 

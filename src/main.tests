@@ -2,9 +2,11 @@
 import json
 import keys { FakeKeys }
 import multipart
+import sql
 import server/db { Schema }
-import server/scenarios { Reply, TestClient, anonymous, as_user }
+import server/scenarios { Reply, TestClient, anonymous, as_user, becomes_true, wait }
 import server/test_db
+import ./broadcast { damaged, packet, padded }
 
 with scenarios
 
@@ -28,10 +30,13 @@ fn add_archivist(name: Str) -> TestClient {
   with_token(name, admin().post("/accounts/{id}/token", "").text_at("token"))
 }
 
-fn post_form(client: TestClient, parts: [multipart.Part]) -> Reply {
-  form = multipart.encode(parts)
+fn send_form(client: TestClient, form: multipart.EncodedForm) -> Reply {
   client.with_header("content-type", form.content_type)
     .call_with_bytes("POST", "/captures", form.body)
+}
+
+fn post_form(client: TestClient, parts: [multipart.Part]) -> Reply {
+  send_form(client, multipart.encode(parts))
 }
 
 fn upload(client: TestClient, content: [u8], file_name: Str = "evening.cap") -> Reply {
@@ -64,5 +69,87 @@ test "an upload needs one file, with a name that can be saved" {
       == 400
     expect upload(ann, "", "n".repeat(255)).status() == 202
     expect upload(ann, "", "n".repeat(256)).status() == 400
+  })
+}
+
+// Three pages in two magazines, among everything that can go wrong in a capture.
+fn evening() -> List<u8> {
+  concat([
+    packet(1, 5, "before any header"),
+    packet(1, 0, "NEWS"),
+    packet(2, 5, "before its own header"),
+    packet(1, 2, "first copy"),
+    packet(2, 0, "SPORT"),
+    damaged(packet(1, 1, "rainXtoday"), 6),
+    packet(2, 1, "=1+1, \"a draw\""),
+    damaged(packet(2, 2, "no address"), 0),
+    packet(1, 2, "second copy"),
+    packet(1, 0, "WEATHER"),
+    packet(2, 10, "still sport"),
+    "cut",
+  ])
+}
+
+fn wait_for_decoding(client: TestClient, id: Int) {
+  expect becomes_true(10m, () => client.get("/captures/{id}").text_at("status") == "decoded")
+}
+
+// Returns the capture's id.
+fn upload_and_wait(client: TestClient, content: [u8]) -> Int {
+  id = upload(client, content).int_at("id")
+  wait_for_decoding(client, id)
+  id
+}
+
+fn count_of(query: Sql) -> Int {
+  [[some(count)]] = test_db.rows(query) else panic("one value")
+  count.to_int() else panic("a number")
+}
+
+test "a capture is decoded in the background, and what was left out is counted" {
+  with_server(() => {
+    ann = add_archivist("ann")
+    accepted = upload(ann, evening())
+    expect accepted.text_at("status") == "waiting" and not accepted.contains("discarded_rows")
+
+    wait_for_decoding(ann, accepted.int_at("id"))
+    capture = ann.get("/captures/{accepted.int_at("id")}")
+    expect capture.int_at("pages") == 3 and capture.int_at("discarded_rows") == 2
+    expect capture.int_at("unreadable_packets") == 1 and capture.int_at("trailing_bytes") == 3
+  })
+}
+
+test "an empty capture has no pages" {
+  with_server(() => {
+    ann = add_archivist("ann")
+    expect ann.get("/captures/{upload_and_wait(ann, "")}").int_at("pages") == 0
+  })
+}
+
+test "a page left open by one capture takes no rows from the next" {
+  with_server(() => {
+    ann = add_archivist("ann")
+    _ = upload_and_wait(ann, packet(1, 0, "NEWS"))
+    capture = ann.get("/captures/{upload_and_wait(ann, packet(1, 1, "rain"))}")
+    expect capture.int_at("pages") == 0 and capture.int_at("discarded_rows") == 1
+  })
+}
+
+test "whatever fails, a capture is saved once and decoded whole" {
+  set_time_limit(5m)
+  with_server(() => {
+    ann = add_archivist("ann").with_header("idempotency-key", "evening")
+    form = multipart.encode([:file("capture", "evening.cap", "", evening())])
+    simulate(() => {
+      _ = send_form(ann, form)
+      wait(2s)
+    })
+
+    // The client can't tell whether that was saved, so it tries again with the same key.
+    retry = send_form(ann, form)
+    expect retry.status() == 202 or retry.contains("already_done")
+    wait_for_decoding(ann, count_of("select id from capture"))
+    expect count_of("select count(*) from page") == 3
+    expect count_of("select count(*) from page_row") == 7
   })
 }
