@@ -5,6 +5,7 @@ import multipart
 import sql { Row }
 import server/db { Tx }
 import server/http { Accepted, SignedIn }
+import server/owned
 import server/row
 import server/row_ids { Id }
 import server/verbs { Verbs }
@@ -19,6 +20,7 @@ type FileName = Text where it.char_count() <= 255
 pub fn add_routes(edit router: http.Router<Text>) {
   uploads = http.Options { max_body: max_capture_bytes + max_form_overhead }
   router.with(uploads, group => group.change("POST /captures", upload))
+  router.read("GET /captures", list)
   router.query("GET /captures/:id", show)
 }
 
@@ -51,8 +53,19 @@ fn summaries(caller: SignedIn<Text>) -> sql.Rows<Capture> {
     """
 }
 
+fn list(caller: SignedIn<Text>, paging: owned.Wanted<100>) -> db.Page<Capture> {
+  db.page<Capture>(summaries(caller), "id", paging.page())
+}
+
 fn show(caller: SignedIn<Text>, edit tx: Tx, id: Id<Captures>) -> Capture {
   error.found(tx.find<Capture>(summaries(caller), id))
+}
+
+// An empty answer would look like a capture with no pages, so one that's still waiting gets 409.
+pub fn check_decoded(caller: SignedIn<Text>, edit tx: Tx, id: Id<Captures>) {
+  if show(caller, edit tx, id).status is :waiting {
+    fail error.conflict("The capture hasn't been decoded yet.", code: "not_decoded")
+  }
 }
 
 fn upload(caller: SignedIn<Text>, edit tx: Tx, form: multipart.Form) -> Accepted<Capture> {

@@ -15,10 +15,12 @@ import ./accounts
 import ./captures
 import ./database
 import ./decoding
+import ./pages
 
 fn add_routes(edit router: http.Router<Text>) {
   accounts.add_routes(edit router)
   captures.add_routes(edit router)
+  pages.add_routes(edit router)
   router.background(decoding.run)
   router.health("/healthz", () => true)
 }

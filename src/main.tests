@@ -3,6 +3,8 @@ import json
 import keys { FakeKeys }
 import multipart
 import sql
+import tasks
+import server/access_test { Customer }
 import server/db { Schema }
 import server/scenarios { Reply, TestClient, anonymous, as_user, becomes_true, wait }
 import server/test_db
@@ -36,7 +38,7 @@ fn send_form(client: TestClient, form: multipart.EncodedForm) -> Reply {
 }
 
 fn post_form(client: TestClient, parts: [multipart.Part]) -> Reply {
-  send_form(client, multipart.encode(parts))
+  send_form(client, multipart.encode(parts) catch e { panic("{e}") })
 }
 
 fn upload(client: TestClient, content: [u8], file_name: Str = "evening.cap") -> Reply {
@@ -152,4 +154,92 @@ test "whatever fails, a capture is saved once and decoded whole" {
     expect count_of("select count(*) from page") == 3
     expect count_of("select count(*) from page_row") == 7
   })
+}
+
+// Each item of the list at `path`, as the text of its `fields`.
+fn listed(reply: Reply, path: Str, fields: [Str]) -> List<Text> {
+  List.filled_by(reply.int_at("{path}.size"), at => {
+    fields.map(field => reply.text_at("{path}.{at}.{field}")).join(" ")
+  })
+}
+
+fn rows_of(client: TestClient, id: Int, page: Int) -> List<Text> {
+  listed(client.get("/captures/{id}/pages/{page}"), "rows", ["number", "text"])
+}
+
+test "each page has its own rows, in order and forty characters wide" {
+  with_server(() => {
+    ann = add_archivist("ann")
+    id = upload_and_wait(ann, evening())
+    expect rows_of(ann, id, 1)
+      == ["0 {padded("NEWS")}", "1 {padded("rain today")}", "2 {padded("second copy")}"]
+    expect rows_of(ann, id, 2)
+      == ["0 {padded("SPORT")}", "1 {padded(`=1+1, "a draw"`)}", "10 {padded("still sport")}"]
+    expect rows_of(ann, id, 3) == ["0 {padded("WEATHER")}"]
+    expect ann.get("/captures/{id}/pages/2").int_at("magazine") == 2
+    for number in [0, 4, Int.max_value()] {
+      expect ann.get("/captures/{id}/pages/{number}").status() == 404
+    }
+  })
+}
+
+test "pages are listed in the order of their headers, a few at a time or by magazine" {
+  with_server(() => {
+    ann = add_archivist("ann")
+    _ = upload_and_wait(ann, packet(1, 0, "ANOTHER CAPTURE"))
+    path = "/captures/{upload_and_wait(ann, evening())}/pages"
+    first = ann.get("{path}?limit=2")
+    expect listed(first, "items", ["number", "magazine", "header"])
+      == ["1 1 {padded("NEWS")}", "2 2 {padded("SPORT")}"]
+    expect listed(ann.get("{path}?after={first.text_at("next")}"), "items", ["number"]) == ["3"]
+    expect listed(ann.get("{path}?magazine=1"), "items", ["number"]) == ["1", "3"]
+    expect ann.get("{path}?magazine=128").status() == 400
+  })
+}
+
+test "a capture that's still waiting has no pages to show" {
+  // It's the admin's, and has no job, so it stays waiting.
+  waiting: Sql = "insert into capture (archivist_id, file_name, content) values (1, 'a', '')"
+  test_db.run(main, database.Migrations.steps, inserts: [waiting], () => {
+    for path in ["/captures/1/pages", "/captures/1/pages/1"] {
+      expect admin().get(path).status() == 409 and admin().get(path).contains("not_decoded")
+    }
+  })
+}
+
+test "captures that are uploaded at once are each decoded, for their own archivist" {
+  with_server(() => {
+    archivists = [add_archivist("ann"), add_archivist("bo")]
+    ids = tasks.map_index(6, i => {
+      upload_and_wait(archivists[i % 2], packet(1, 0, "PAGE {i}") + packet(1, 1, "row {i}"))
+    })
+
+    for i, id in ids {
+      expect rows_of(archivists[i % 2], id, 1)
+        == ["0 {padded("PAGE {i}")}", "1 {padded("row {i}")}"]
+      expect archivists[1 - i % 2].get("/captures/{id}/pages").status() == 404
+    }
+
+    expect archivists[0].get("/captures").int_at("items.size") == 3
+    expect admin().get("/captures").int_at("items.size") == 0
+  })
+}
+
+fn set_up_archivist(name: Str) -> Customer {
+  archivist = add_archivist(name)
+  content = concat([packet(1, 0, name), packet(1, 1, name), packet(1, 0, name)])
+  ids = List.filled_by(2, _ => upload(archivist, content, "{name}.cap").int_at("id"))
+  for id in ids { wait_for_decoding(archivist, id) }
+  for path in ["/captures", "/captures/{ids[0]}/pages"] {
+    _ = archivist.get("{path}?after={archivist.get("{path}?limit=1").text_at("next")}")
+  }
+
+  _ = archivist.get("/captures/{ids[0]}/pages/1")
+  Customer { people: [archivist], staff: [admin()], staff_only: ["/accounts/*"] }
+}
+
+// This finds each route by itself, and fails if one archivist can see or change another's data.
+test "each route keeps archivists apart" {
+  set_time_limit(5m)
+  access_test.run(with_server, set_up_archivist)
 }
