@@ -15,12 +15,14 @@ import ./accounts
 import ./captures
 import ./database
 import ./decoding
+import ./downloads
 import ./pages
 
 fn add_routes(edit router: http.Router<Text>) {
   accounts.add_routes(edit router)
   captures.add_routes(edit router)
   pages.add_routes(edit router)
+  downloads.add_routes(edit router)
   router.background(decoding.run)
   router.health("/healthz", () => true)
 }

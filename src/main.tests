@@ -1,4 +1,5 @@
 // These tests run the real server beside an empty database, on a simulated network and clock.
+import csv
 import json
 import keys { FakeKeys }
 import multipart
@@ -201,7 +202,7 @@ test "a capture that's still waiting has no pages to show" {
   // It's the admin's, and has no job, so it stays waiting.
   waiting: Sql = "insert into capture (archivist_id, file_name, content) values (1, 'a', '')"
   test_db.run(main, database.Migrations.steps, inserts: [waiting], () => {
-    for path in ["/captures/1/pages", "/captures/1/pages/1"] {
+    for path in ["/captures/1/pages", "/captures/1/pages/1", "/captures/1/pages.csv"] {
       expect admin().get(path).status() == 409 and admin().get(path).contains("not_decoded")
     }
   })
@@ -222,6 +223,35 @@ test "captures that are uploaded at once are each decoded, for their own archivi
 
     expect archivists[0].get("/captures").int_at("items.size") == 3
     expect admin().get("/captures").int_at("items.size") == 0
+  })
+}
+
+test "the exact download has every row as it was decoded" {
+  with_server(() => {
+    ann = add_archivist("ann")
+    _ = upload_and_wait(ann, packet(1, 0, "ANOTHER CAPTURE"))
+    sheet = ann.get("/captures/{upload_and_wait(ann, evening())}/pages.csv?exact=true")
+    expect sheet.header("content-type") == "text/csv; charset=utf-8"
+    expect sheet.header("content-disposition").contains("capture-2.csv")
+    expect csv.rows(sheet.body, ',') == [
+      ["page", "magazine", "row", "text"],
+      ["1", "1", "0", padded("NEWS")],
+      ["1", "1", "1", padded("rain today")],
+      ["1", "1", "2", padded("second copy")],
+      ["2", "2", "0", padded("SPORT")],
+      ["2", "2", "1", padded(`=1+1, "a draw"`)],
+      ["2", "2", "10", padded("still sport")],
+      ["3", "1", "0", padded("WEATHER")],
+    ]
+  })
+}
+
+test "in the usual download, a row can't run as a formula" {
+  with_server(() => {
+    ann = add_archivist("ann")
+    lines = csv.rows(ann.get("/captures/{upload_and_wait(ann, evening())}/pages.csv").body, ',')
+    expect lines.size == 8 and lines[4] == ["2", "2", "0", padded("SPORT")]
+    expect lines[5] == ["2", "2", "1", "'" + padded(`=1+1, "a draw"`)]
   })
 }
 

@@ -1,0 +1,53 @@
+// Downloads a capture's pages as a spreadsheet, with a line for each row of text.
+import csv
+import sql { Row }
+import server/db { Tx }
+import server/http { SignedIn }
+import server/row_ids { Id }
+import server/sheets
+import server/verbs { Verbs }
+import ./access { Captures }
+import ./captures
+import ./packets { Magazine, RowNumber, RowText }
+
+pub fn add_routes(edit router: http.Router<Text>) {
+  router.with(http.Options { cpu: 2s, priority: :low }, group => {
+    group.query("GET /captures/:id/pages.csv", download)
+  })
+}
+
+// A row such as "=====" would run as a formula in a spreadsheet, so it gets a ' in front, unless
+// the caller asks for the exact text.
+data Wanted is http.Query { exact: Bool = false }
+
+data Line is Row { page: Int, magazine: Magazine, row: RowNumber, text: RowText }
+
+fn download(
+  caller: SignedIn<Text>,
+  edit tx: Tx,
+  id: Id<Captures>,
+  wanted: Wanted,
+) -> http.Response {
+  captures.check_decoded(caller, edit tx, id)
+  lines = tx.all<Line>("""
+    select page.number as page, page.magazine, page_row.number as row, page_row.text
+    from {access.pages(caller.owner())}
+    join {access.page_rows(caller.owner())}
+      on page_row.capture_id = page.capture_id and page_row.page_number = page.number
+    where page.capture_id = {id}
+    order by page.number, page_row.number
+    """)
+
+  var sheet = if wanted.exact {
+    csv.Writer.for_programs(',')
+  } else {
+    csv.Writer.for_people(',', [:general, :general, :general, :words])
+  }
+
+  sheet.write_row(["page", "magazine", "row", "text"])
+  for line in lines {
+    sheet.write_row(["{line.page}", "{line.magazine}", "{line.row}", line.text])
+  }
+
+  sheets.download("capture-{id.value}.csv", sheet)
+}
