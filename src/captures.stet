@@ -12,6 +12,7 @@ import server/verbs { Verbs }
 import ./access { Captures }
 import ./decoding
 
+const max_captures = 1_000  // for each archivist
 const max_capture_bytes = 10_000_000
 const max_form_overhead = 65_536  // for the form's boundaries and headers
 
@@ -22,6 +23,7 @@ pub fn add_routes(edit router: http.Router<Text>) {
   router.with(uploads, group => group.change("POST /captures", upload))
   router.read("GET /captures", list)
   router.query("GET /captures/:id", show)
+  router.change("DELETE /captures/:id", delete)
 }
 
 type Status = waiting | decoded
@@ -74,10 +76,20 @@ fn upload(caller: SignedIn<Text>, edit tx: Tx, form: multipart.Form) -> Accepted
     else fail error.bad_request("The file's name is over 255 characters.")
   if file.content.size > max_capture_bytes { fail error.new(413, code: "too_large") }
 
+  captures = access.captures(caller.owner())
+  if row.required(tx.one<Int>("select count(*) from {captures}")) >= max_captures {
+    fail error.conflict("You have {max_captures} captures. Delete one first.", code: "quota")
+  }
+
   id = row.required(tx.execute_one<Id<Captures>>("""
-    insert into {access.captures(caller.owner())} (file_name, content)
+    insert into {captures} (file_name, content)
     values ({file_name}, {file.content}) returning id
     """))
   decoding.schedule(edit tx, caller.owner(), id.value)
   Accepted(show(caller, edit tx, id))
+}
+
+// The database deletes its pages with it. If it's still waiting, its job finds nothing to do.
+fn delete(caller: SignedIn<Text>, edit tx: Tx, id: Id<Captures>) {
+  tx.must_change("delete from {access.captures(caller.owner())} where id = {id}")
 }

@@ -7,7 +7,6 @@ import server/auth { Owner }
 import server/db { Tx }
 import server/jobs
 import server/jobs_sql
-import server/row
 import ./access
 import ./assembly { Assembly }
 import ./packets { RowText }
@@ -34,11 +33,10 @@ pub fn run() {
 
 data Decoded { assembly: Assembly, unreadable_packets: Int, trailing_bytes: Int }
 
-fn decode(archivist: Owner, job: jobs.Job<ToDecode>) -> Decoded {
-  content = row.required(
-    db.one<List<u8>>(
-      "select content from {access.captures(archivist)} where id = {job.value.capture_id}"
-    )
+// Returns none if the capture has been deleted.
+fn decode(archivist: Owner, job: jobs.Job<ToDecode>) -> Decoded? {
+  content = try db.one<List<u8>>(
+    "select content from {access.captures(archivist)} where id = {job.value.capture_id}"
   )
   reading = packets.read(content)
   Decoded {
@@ -51,9 +49,10 @@ fn decode(archivist: Owner, job: jobs.Job<ToDecode>) -> Decoded {
 data NewPage is Row { number: Int, magazine: Int }
 data NewRow is Row { page_number: Int, number: Int, text: RowText }
 
-fn save(archivist: Owner, edit tx: Tx, job: ToDecode, decoded: Decoded) {
+fn save(archivist: Owner, edit tx: Tx, job: ToDecode, answer: Decoded?) {
+  decoded = answer else return
   capture_id = job.capture_id
-  tx.must_change("""
+  updated = tx.execute_and_count("""
     update {access.captures(archivist)}
     set decoded_at = now(),
       pages = {decoded.assembly.pages.size},
@@ -62,6 +61,7 @@ fn save(archivist: Owner, edit tx: Tx, job: ToDecode, decoded: Decoded) {
       trailing_bytes = {decoded.trailing_bytes}
     where id = {capture_id}
     """)
+  if updated == 0 { return }  // It was deleted while it was being decoded.
 
   var pages = List<NewPage>(), rows = List<NewRow>()
   for index, page in decoded.assembly.pages {

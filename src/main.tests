@@ -255,6 +255,47 @@ test "in the usual download, a row can't run as a formula" {
   })
 }
 
+test "deleting a capture deletes its pages, and no others" {
+  with_server(() => {
+    (ann, bo) = (add_archivist("ann"), add_archivist("bo"))
+    (id, kept) = (upload_and_wait(ann, evening()), upload_and_wait(ann, packet(1, 0, "KEPT")))
+    expect bo.delete("/captures/{id}").status() == 404
+    expect ann.delete("/captures/{id}").status() == 204
+    expect ann.get("/captures/{id}/pages.csv").status() == 404
+    expect rows_of(ann, kept, 1) == ["0 {padded("KEPT")}"]
+    expect count_of("select count(*) from page") == 1
+    expect count_of("select count(*) from page_row") == 1
+  })
+}
+
+test "a capture that's deleted at any point in its decoding leaves nothing behind" {
+  set_time_limit(5m)
+  with_server(() => {
+    ann = add_archivist("ann")
+    simulate(only: [], () => {
+      id = upload(ann, evening()).int_at("id")
+      expect ann.delete("/captures/{id}").status() == 204
+    })
+
+    expect becomes_true(1m, () => count_of("select count(*) from st_jobs") == 0)
+    expect count_of("select count(*) from page") == 0
+    expect count_of("select count(*) from page_row") == 0
+  })
+}
+
+test "uploads at once can't pass the quota, and a deletion makes room" {
+  all_but_one: Sql = """
+    insert into capture (archivist_id, file_name, content)
+    select 1, 'a', '' from generate_series(1, 999)
+    """
+  test_db.run(main, database.Migrations.steps, inserts: [all_but_one], () => {
+    expect tasks.map_index(3, _ => upload(admin(), "").status()).sorted() == [202, 409, 409]
+    expect upload(add_archivist("ann"), "").status() == 202
+    expect admin().delete("/captures/1").status() == 204
+    expect upload(admin(), "").status() == 202
+  })
+}
+
 fn set_up_archivist(name: Str) -> Customer {
   archivist = add_archivist(name)
   content = concat([packet(1, 0, name), packet(1, 1, name), packet(1, 0, name)])
