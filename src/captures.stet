@@ -70,19 +70,24 @@ pub fn check_decoded(caller: SignedIn<Text>, edit tx: Tx, id: Id<Captures>) {
   }
 }
 
+// The lock makes an archivist's uploads take turns, so two can't share the last place.
+fn check_quota(caller: SignedIn<Text>, edit tx: Tx) {
+  tx.lock(caller.owner())
+  kept = row.required(tx.one<Int>("select count(*) from {access.captures(caller.owner())}"))
+  if kept >= max_captures {
+    fail error.conflict("You have {max_captures} captures. Delete one first.", code: "quota")
+  }
+}
+
 fn upload(caller: SignedIn<Text>, edit tx: Tx, form: multipart.Form) -> Accepted<Capture> {
   file = form.file("capture") else fail error.bad_request("Send a file in the field `capture`.")
   file_name = FileName.of(copy file.header.client_file_name)
     else fail error.bad_request("The file's name is over 255 characters.")
   if file.content.size > max_capture_bytes { fail error.new(413, code: "too_large") }
 
-  captures = access.captures(caller.owner())
-  if row.required(tx.one<Int>("select count(*) from {captures}")) >= max_captures {
-    fail error.conflict("You have {max_captures} captures. Delete one first.", code: "quota")
-  }
-
+  check_quota(caller, edit tx)
   id = row.required(tx.execute_one<Id<Captures>>("""
-    insert into {captures} (file_name, content)
+    insert into {access.captures(caller.owner())} (file_name, content)
     values ({file_name}, {file.content}) returning id
     """))
   decoding.schedule(edit tx, caller.owner(), id.value)

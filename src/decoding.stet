@@ -52,6 +52,8 @@ data NewRow is Row { page_number: Int, number: Int, text: RowText }
 fn save(archivist: Owner, edit tx: Tx, job: ToDecode, answer: Decoded?) {
   decoded = answer else return
   capture_id = job.capture_id
+
+  // This comes first because it locks the capture, so that a deletion waits for the pages.
   updated = tx.execute_and_count("""
     update {access.captures(archivist)}
     set decoded_at = now(),

@@ -128,6 +128,26 @@ def check(name, content):
     print(f"{name}: done after {time.monotonic() - began:.1f} s", flush=True)
 
 
+def check_while_uploading(content):
+    """Small uploads mustn't hold up a large capture, and a deletion may come while it's saved."""
+    token = add_archivist("busy")
+
+    def add(content):
+        return f"/captures/{json.loads(body_of(upload(token, content), 202))['id']}"
+
+    def is_decoded_after_upload():
+        body_of(call(token, "DELETE", add(content[:84])), 204)
+        return json.loads(body_of(call(token, "GET", large)))["status"] == "decoded"
+
+    large = add(content)
+    wait_until(is_decoded_after_upload)
+
+    unwanted = add(content)
+    time.sleep(1)
+    body_of(call(token, "DELETE", unwanted), 204)
+    body_of(call(token, "GET", f"{unwanted}/pages"), 404)
+
+
 def main():
     captures = {
         "only headers": filled(lambda at: bytes([at % 128, 0]) + b"%40d" % at),
@@ -140,6 +160,7 @@ def main():
         assert upload(ADMIN_TOKEN, bytes(MAX_BYTES + 1))[0] == 413
         with ThreadPoolExecutor() as pool:
             list(pool.map(check, captures.keys(), captures.values()))
+        check_while_uploading(captures["only headers"])
     finally:
         server.terminate()
         server.wait()
