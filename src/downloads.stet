@@ -1,6 +1,8 @@
 // Downloads a capture's pages as a spreadsheet, with a line for each row of text.
 import csv
+import error
 import sql { Row }
+import tasks
 import server/db { Tx }
 import server/http { SignedIn }
 import server/row_ids { Id }
@@ -11,7 +13,7 @@ import ./captures
 import ./packets { Magazine, RowNumber, RowText }
 
 pub fn add_routes(edit router: http.Router<Text>) {
-  router.with(http.Options { cpu: 2s, priority: :low }, group => {
+  router.with(http.Options { priority: :low }, group => {
     group.query("GET /captures/:id/pages.csv", download)
   })
 }
@@ -45,8 +47,13 @@ fn download(
   }
 
   sheet.write_row(["page", "magazine", "row", "text"])
-  for line in lines {
-    sheet.write_row(["{line.page}", "{line.magazine}", "{line.row}", line.text])
+  for batch in lines.chunks(1_000) {
+    for line in batch {
+      sheet.write_row(["{line.page}", "{line.magazine}", "{line.row}", line.text])
+    }
+
+    // A large sheet would otherwise hold up the core's other requests.
+    if not tasks.yield_now() { fail error.unavailable("the download was canceled") }
   }
 
   sheets.download("capture-{id.value}.csv", sheet)
