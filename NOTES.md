@@ -22,3 +22,15 @@
 5. A capture that was accepted is decoded once, even if the server crashes. I see all of its pages
    or none of them.
 6. Nobody else sees or deletes my captures.
+
+## Other rules
+- A capture's pages are numbered from 1 in the order of their headers. No number is read from a
+  header's text.
+- A page has only the rows that were sent for it, in order of their numbers. Gaps aren't filled.
+- Each capture is decoded by itself, so no page carries on into the next. An empty one has no pages.
+- Until a capture is decoded, its pages and its download get 409 `not_decoded`.
+- Someone else's capture gets 404, even for staff.
+- An archivist keeps at most 1,000 captures, and an upload past that gets 409 `quota`. A file that's
+  too large gets 413, and one whose name is over 255 characters gets 400.
+- Uploading a file again makes another capture. But the same request under the same
+  `idempotency-key` header gets 409 `already_done`, and saves nothing.
