@@ -1,0 +1,103 @@
+"""What the scripts share: the built server, a client for it, and a plain decoder that's written
+from README.md."""
+import json
+import os
+import subprocess
+import time
+import urllib.error
+import urllib.request
+from contextlib import contextmanager
+
+ADMIN_TOKEN = "the-admin-token-for-this-script"
+MAX_BYTES = 10_000_000
+MAX_PACKETS = MAX_BYTES // 42
+
+IS_SOUND = [bin(byte).count("1") % 2 == 1 for byte in range(256)]
+WITH_PARITY = bytes(byte if IS_SOUND[byte] else byte ^ 128 for byte in range(256))
+SHOWN = bytes(byte % 128 if IS_SOUND[byte] and 32 <= byte % 128 < 127 else 32 for byte in range(256))
+http = urllib.request.build_opener(urllib.request.ProxyHandler({}))
+
+
+def call(token, method, path, body=None, content_type="application/json"):
+    headers = {"authorization": f"Bearer {token}", "content-type": content_type}
+    request = urllib.request.Request(os.environ["URL"] + path, body, headers, method=method)
+    try:
+        with http.open(request, timeout=120) as reply:
+            return reply.status, reply.read()
+    except urllib.error.HTTPError as refusal:
+        return refusal.code, refusal.read()
+
+
+def body_of(reply, status=200):
+    assert reply[0] == status, reply
+    return reply[1]
+
+
+def wait_until(is_done):
+    deadline = time.monotonic() + 240
+    while not is_done():
+        assert time.monotonic() < deadline, "it took too long"
+        time.sleep(0.2)
+
+
+def is_up():
+    try:
+        return call("", "GET", "/healthz")[0] == 200
+    except OSError:
+        return False
+
+
+@contextmanager
+def running(**settings):
+    environment = {**os.environ, "ADMIN_TOKEN": ADMIN_TOKEN, **settings}
+    server = subprocess.Popen([os.environ["PROGRAM"]], env=environment)
+    try:
+        wait_until(is_up)
+        yield
+    finally:
+        server.terminate()
+        server.wait()
+
+
+def add_archivist(name):
+    new = json.dumps({"name": name, "role": "archivist"}).encode()
+    account = json.loads(body_of(call(ADMIN_TOKEN, "POST", "/accounts", new), 201))
+    issued = call(ADMIN_TOKEN, "POST", f"/accounts/{account['id']}/token", b"")
+    return json.loads(body_of(issued, 201))["token"]
+
+
+def upload(token, content):
+    head = b'--the-boundary\r\nContent-Disposition: form-data; name="capture"; filename="a.cap"'
+    form = head + b"\r\n\r\n" + content + b"\r\n--the-boundary--\r\n"
+    return call(token, "POST", "/captures", form, "multipart/form-data; boundary=the-boundary")
+
+
+def decode(content):
+    """Returns the capture's counts, and the lines of its spreadsheet."""
+    pages, open_pages, discarded, unreadable = [], {}, 0, 0
+    for start in range(0, len(content) - 41, 42):
+        magazine, row = content[start : start + 2]
+        if not (IS_SOUND[magazine] and IS_SOUND[row]):
+            unreadable += 1
+            continue
+        magazine, row = magazine % 128, row % 128
+        if row == 0:
+            open_pages[magazine] = {}
+            pages.append((magazine, open_pages[magazine]))
+        if magazine in open_pages:
+            open_pages[magazine][row] = content[start + 2 : start + 42].translate(SHOWN).decode()
+        else:
+            discarded += 1
+
+    counts = {
+        "pages": len(pages),
+        "discarded_rows": discarded,
+        "unreadable_packets": unreadable,
+        "trailing_bytes": len(content) % 42,
+    }
+    lines = [
+        [str(number), str(magazine), str(row), rows[row]]
+        for number, (magazine, rows) in enumerate(pages, 1)
+        for row in sorted(rows)
+    ]
+    return counts, lines
