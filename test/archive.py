@@ -23,6 +23,7 @@ def new_archive():
     """Runs the server on new tables, and gives a function that runs SQL on them. It has few
     connections, so that repeated requests soon leave a cached plan on each."""
     schema = f"archive_{uuid.uuid4().hex}"
+    psql(f"create schema {schema}")
     with running(DATABASE_URL=f"{os.environ['DATABASE_URL']}&schema={schema}", SQL_POOL="4"):
         yield lambda statement: psql(f"set search_path = {schema}; {statement}")
     psql(f"set client_min_messages = warning; drop schema {schema} cascade")
