@@ -1,5 +1,5 @@
 // Who is calling, and which rows they may reach. A statement takes each table from one of these
-// functions, and the library adds the owner's condition, so a handler can't forget it.
+// functions, which adds the owner's condition, so a handler can't forget it.
 
 import json { Json }
 import keys
@@ -60,19 +60,11 @@ pub Captures is row_ids.Table {
 
 pub type Pages {}
 
-Pages is tables.OfParent {
-  Parent = Captures
-  name = "page"
-  parent_column = "capture_id"
-}
+Pages is tables.Shared { name = "page" }
 
 pub type PageRows {}
 
-PageRows is tables.OfParent {
-  Parent = Captures
-  name = "page_row"
-  parent_column = "capture_id"
-}
+PageRows is tables.Shared { name = "page_row" }
 
 pub fn accounts_for_staff(staff: Staff<Text>) -> sql.Writable<Accounts, sql.Everyone> {
   Accounts.whole().for_staff(staff)
@@ -80,10 +72,23 @@ pub fn accounts_for_staff(staff: Staff<Text>) -> sql.Writable<Accounts, sql.Ever
 
 pub fn captures(archivist: auth.Owner) -> sql.Writable<Captures> { Captures.writable(archivist) }
 
-pub fn pages(archivist: auth.Owner) -> sql.Writable<Pages, sql.Children> {
-  Pages.under(captures(archivist).as_parents()).writable()
+// A capture's pages and rows, or none if it's someone else's.
+//
+// Read each by itself, and don't join it to anything. Until Postgres has statistics of a new
+// capture, it expects about one row, and may read the other side of a join again for each of
+// 238,095. tables.OfParent would be such a join, but this `exists` names no column of the row, so
+// it's run once.
+fn in_own_capture<T: sql.Named>(archivist: auth.Owner, capture_id: Int) -> sql.Where<T> {
+  """
+    capture_id = {capture_id}
+      and exists (select 1 from {captures(archivist)} where capture.id = {capture_id})
+    """
 }
 
-pub fn page_rows(archivist: auth.Owner) -> sql.Writable<PageRows, sql.Children> {
-  PageRows.under(captures(archivist).as_parents()).writable()
+pub fn pages(archivist: auth.Owner, capture_id: Int) -> sql.Writable<Pages, sql.Everyone> {
+  Pages.rows().restrict_to(in_own_capture<Pages>(archivist, capture_id))
+}
+
+pub fn page_rows(archivist: auth.Owner, capture_id: Int) -> sql.Writable<PageRows, sql.Everyone> {
+  PageRows.rows().restrict_to(in_own_capture<PageRows>(archivist, capture_id))
 }

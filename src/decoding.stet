@@ -46,8 +46,8 @@ fn decode(archivist: Owner, job: jobs.Job<ToDecode>) -> Decoded? {
   }
 }
 
-data NewPage is Row { number: Int, magazine: Int }
-data NewRow is Row { page_number: Int, number: Int, text: RowText }
+data NewPage is Row { capture_id: Int, number: Int, magazine: Int }
+data NewRow is Row { capture_id: Int, page_number: Int, number: Int, text: RowText }
 
 fn save(archivist: Owner, edit tx: Tx, job: ToDecode, answer: Decoded?) {
   decoded = answer else return
@@ -68,10 +68,10 @@ fn save(archivist: Owner, edit tx: Tx, job: ToDecode, answer: Decoded?) {
   var pages = List<NewPage>(), rows = List<NewRow>()
   for index, page in decoded.assembly.pages {
     page_number = index + 1
-    pages.push(NewPage { number: page_number, magazine: page.magazine })
-    for number, text in page.rows { rows.push(NewRow { page_number, number, text }) }
+    pages.push(NewPage { capture_id, number: page_number, magazine: page.magazine })
+    for number, text in page.rows { rows.push(NewRow { capture_id, page_number, number, text }) }
   }
 
-  _ = tx.insert_all(access.pages(archivist).under_parent(capture_id), pages)
-  _ = tx.insert_all(access.page_rows(archivist).under_parent(capture_id), rows)
+  _ = tx.insert_all(access.pages(archivist, capture_id), pages)
+  _ = tx.insert_all(access.page_rows(archivist, capture_id), rows)
 }

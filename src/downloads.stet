@@ -22,7 +22,7 @@ pub fn add_routes(edit router: http.Router<Text>) {
 // the caller asks for the exact text.
 data Wanted is http.Query { exact: Bool = false }
 
-data Line is Row { page: Int, magazine: Magazine, row: RowNumber, text: RowText }
+data Line is Row { page: Int, row: RowNumber, text: RowText }
 
 fn download(
   caller: SignedIn<Text>,
@@ -31,13 +31,14 @@ fn download(
   wanted: Wanted,
 ) -> http.Response {
   captures.check_decoded(caller, edit tx, id)
+
+  // Pages are numbered from 1 with no gaps, so page n's magazine is at n - 1.
+  magazines = tx.all<Magazine>(
+    "select magazine from {access.pages(caller.owner(), id.value)} order by number"
+  )
   lines = tx.all<Line>("""
-    select page.number as page, page.magazine, page_row.number as row, page_row.text
-    from {access.pages(caller.owner())}
-    join {access.page_rows(caller.owner())}
-      on page_row.capture_id = page.capture_id and page_row.page_number = page.number
-    where page.capture_id = {id}
-    order by page.number, page_row.number
+    select page_number as page, number as row, text
+    from {access.page_rows(caller.owner(), id.value)} order by page_number, number
     """)
 
   var sheet = if wanted.exact {
@@ -49,7 +50,7 @@ fn download(
   sheet.write_row(["page", "magazine", "row", "text"])
   for batch in lines.chunks(1_000) {
     for line in batch {
-      sheet.write_row(["{line.page}", "{line.magazine}", "{line.row}", line.text])
+      sheet.write_row(["{line.page}", "{magazines[line.page - 1]}", "{line.row}", line.text])
     }
 
     // A large sheet would otherwise hold up the core's other requests.

@@ -1,5 +1,6 @@
 // These tests run the real server beside an empty database, on a simulated network and clock.
 import csv
+import error
 import json
 import keys { FakeKeys }
 import multipart
@@ -9,6 +10,7 @@ import server/access_test { Customer }
 import server/db { Schema }
 import server/scenarios { Reply, TestClient, anonymous, as_user, becomes_true, wait }
 import server/test_db
+import ./access
 import ./broadcast { damaged, packet, padded }
 
 with scenarios
@@ -283,6 +285,21 @@ test "a capture that's deleted at any point in its decoding leaves nothing behin
   })
 }
 
+test "a capture that's deleted while it's being read is answered whole or not at all" {
+  set_time_limit(5m)
+  route = each("pages", "pages/1", "pages.csv")
+  with_server(() => {
+    ann = add_archivist("ann")
+    capture = "/captures/{upload_and_wait(ann, evening())}"
+    whole = ann.get("{capture}/{route}")
+    simulate(only: [], () => {
+      (reply, deletion) = tasks.all(() => ann.get("{capture}/{route}"), () => ann.delete(capture))
+      expect deletion.status() == 204
+      expect reply.status() == 404 or reply.body == whole.body
+    })
+  })
+}
+
 test "uploads at once can't pass the quota, and a deletion makes room" {
   all_but_one: Sql = """
     insert into capture (archivist_id, file_name, content)
@@ -307,6 +324,26 @@ fn set_up_archivist(name: Str) -> Customer {
 
   _ = archivist.get("/captures/{ids[0]}/pages/1")
   Customer { people: [archivist], staff: [admin()], staff_only: ["/accounts/*"] }
+}
+
+// The routes refuse a stranger before they reach these tables, so this asks the tables directly.
+test "a capture's pages and rows are reached only as its archivist" {
+  with_server(() => {
+    ann = add_archivist("ann")
+    id = upload_and_wait(ann, evening())
+    _ = upload_and_wait(ann, packet(1, 0, "ANOTHER CAPTURE"))
+    _ = upload_and_wait(add_archivist("bo"), packet(1, 0, "BO'S CAPTURE"))
+    (as_ann, as_bo) = (test_db.owner("2"), test_db.owner("3"))
+    with db.Pool = db.new_pool(), db.Db = test_db.of_scene() {
+      expect db.one<Int>("select count(*) from {access.pages(as_ann, id)}") == 3
+      expect db.one<Int>("select count(*) from {access.page_rows(as_ann, id)}") == 7
+      expect db.one<Int>("select count(*) from {access.pages(as_bo, id)}") == 0
+      expect db.one<Int>("select count(*) from {access.page_rows(as_bo, id)}") == 0
+      expect db.execute("""
+        insert into {access.pages(as_bo, id)} (capture_id, number, magazine) values ({id}, 4, 1)
+        """) fails error.Error { status: 403, .. }
+    }
+  })
 }
 
 // This finds each route by itself, and fails if one archivist can see or change another's data.

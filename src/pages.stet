@@ -16,18 +16,8 @@ pub fn add_routes(edit router: http.Router<Text>) {
   router.query("GET /captures/:id/pages/:number", show)
 }
 
-data Heading is Json, Row { number: Int, magazine: Magazine, header: RowText }
-
-fn headings(caller: SignedIn<Text>, id: Id<Captures>) -> sql.Rows<Heading> {
-  """
-    select page.number, page.magazine, page_row.text as header
-    from {access.pages(caller.owner())}
-    join {access.page_rows(caller.owner())}
-      on page_row.capture_id = page.capture_id and page_row.page_number = page.number
-    where page.capture_id = {id} and page_row.number = {header_row}
-    """
-}
-
+data ListedPage is Row { number: Int, magazine: Magazine }
+data Heading is Json { number: Int, magazine: Magazine, header: RowText }
 data Filter is http.Query { magazine: Magazine? = none }
 
 fn list(
@@ -38,9 +28,23 @@ fn list(
   paging: owned.Wanted<100>,
 ) -> db.Page<Heading> {
   captures.check_decoded(caller, edit tx, id)
-  var found = headings(caller, id)
-  if filter.magazine is some(magazine) { found = found.where("magazine = {magazine}") }
-  tx.page<Heading>(found, "number", paging.page())
+  var pages = access.pages(caller.owner(), id.value)
+  if filter.magazine is some(magazine) { pages = pages.where("magazine = {magazine}") }
+  found = tx.page<ListedPage>(pages, "number", paging.page())
+
+  // Every page has a header, so these line up with the pages.
+  numbers = found.items.map(page => page.number)
+  headers = tx.all<RowText>("""
+    select text from {access.page_rows(caller.owner(), id.value)}
+    where page_number = any({numbers}) and number = {header_row} order by page_number
+    """)
+
+  var items = List<Heading>()
+  for at, page in found.items {
+    items.push(Heading { number: page.number, magazine: page.magazine, header: headers[at] })
+  }
+
+  db.Page { items, next: found.next }
 }
 
 data PageRow is Json, Row { number: Int, text: RowText }
@@ -49,12 +53,11 @@ data WholePage is Json { number: Int, magazine: Magazine, rows: List<PageRow> }
 fn show(caller: SignedIn<Text>, edit tx: Tx, id: Id<Captures>, number: Int) -> WholePage {
   captures.check_decoded(caller, edit tx, id)
   magazine = error.found(tx.one<Magazine>("""
-    select magazine from {access.pages(caller.owner())}
-    where capture_id = {id} and number = {number}
+    select magazine from {access.pages(caller.owner(), id.value)} where number = {number}
     """))
   rows = tx.all<PageRow>("""
-    select number, text from {access.page_rows(caller.owner())}
-    where capture_id = {id} and page_number = {number} order by number
+    select number, text from {access.page_rows(caller.owner(), id.value)}
+    where page_number = {number} order by number
     """)
   WholePage { number, magazine, rows }
 }
