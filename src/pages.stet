@@ -20,6 +20,23 @@ data ListedPage is Row { number: Int, magazine: Magazine }
 data Heading is Json { number: Int, magazine: Magazine, header: RowText }
 data Filter is http.Query { magazine: Magazine? = none }
 
+// Every page has a header, so given page numbers in order, this returns one for each. Without the
+// `between`, Postgres reads all of a new capture's rows to find them.
+fn headers_of(
+  caller: SignedIn<Text>,
+  edit tx: Tx,
+  id: Id<Captures>,
+  pages: [Int],
+) -> List<RowText> {
+  if pages.is_empty() { return [] }
+  tx.all<RowText>("""
+    select text from {access.page_rows(caller.owner(), id.value)}
+    where page_number between {pages[0]} and {pages[pages.size - 1]}
+      and page_number = any({pages}) and number = {header_row}
+    order by page_number
+    """)
+}
+
 fn list(
   caller: SignedIn<Text>,
   edit tx: Tx,
@@ -32,12 +49,7 @@ fn list(
   if filter.magazine is some(magazine) { pages = pages.where("magazine = {magazine}") }
   found = tx.page<ListedPage>(pages, "number", paging.page())
 
-  // Every page has a header, so these line up with the pages.
-  numbers = found.items.map(page => page.number)
-  headers = tx.all<RowText>("""
-    select text from {access.page_rows(caller.owner(), id.value)}
-    where page_number = any({numbers}) and number = {header_row} order by page_number
-    """)
+  headers = headers_of(caller, edit tx, id, found.items.map(page => page.number))
 
   var items = List<Heading>()
   for at, page in found.items {
