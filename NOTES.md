@@ -1,16 +1,7 @@
 # Notes
 
 ## Open questions
-- **What does a capture look like?** SPEC.md gives no format, so README.md invents one: packets of
-  42 bytes, each byte with odd parity.
-- **What if the magazine or the row number fails its parity check?** A space is no address, and a
-  guess could put the row on the wrong page. So the packet is discarded, and counted apart from the
-  rows that came before any header. If it was a header, nothing closes the page before it, and the
-  next page's rows join that one.
-- **What is a control code with good parity shown as?** A space, as on a teletext screen. The
-  uploaded bytes are kept, so another answer could be applied to old captures.
-- **Does a repeated header continue its earlier page?** No. SPEC.md says that a header opens a new
-  page, so each showing of a page in the broadcast is a page of its own.
+None.
 
 ## Rules that must always hold
 1. A page closes only at the next header in its own magazine, or at the end of the capture. A header
@@ -24,6 +15,11 @@
 6. Nobody else sees or deletes my captures.
 
 ## Other rules
+- A capture is a run of 42-byte packets, and each byte has odd parity.
+- A packet whose magazine or row number fails its parity check is left out, and counted apart from
+  the rows that came before any header.
+- A control code is a space.
+- A repeated header opens a new page, so each showing in the broadcast is a page of its own.
 - A capture's pages are numbered from 1 in the order of their headers. No number is read from a
   header's text.
 - A page has only the rows that were sent for it, in order of their numbers. Gaps aren't filled.

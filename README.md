@@ -44,6 +44,10 @@ A decoded capture counts what's on no page: `discarded_rows` came before any hea
 magazine, `unreadable_packets` failed the parity check in byte 0 or 1, and `trailing_bytes` are what
 there was of a last packet that was cut short.
 
+**If `unreadable_packets` isn't 0, a page may show another's rows.** If a packet that was left out
+was a header, nothing closes the page before it in that magazine. The next page's rows then join
+that page, and can replace its rows.
+
 ## Routes
 | Route | What it does |
 |-|-|

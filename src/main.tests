@@ -186,6 +186,20 @@ test "each page has its own rows, in order and forty characters wide" {
   })
 }
 
+test "if a header's address is damaged, its rows join the page before, and can replace its rows" {
+  with_server(() => {
+    ann = add_archivist("ann")
+    news = packet(1, 0, "NEWS") + packet(1, 1, "rain")
+    sport =
+      concat([damaged(packet(1, 0, "SPORT"), 1), packet(1, 1, "a draw"), packet(1, 2, "a win")])
+    id = upload_and_wait(ann, news + sport)
+    capture = ann.get("/captures/{id}")
+    expect capture.int_at("pages") == 1 and capture.int_at("unreadable_packets") == 1
+    expect rows_of(ann, id, 1)
+      == ["0 {padded("NEWS")}", "1 {padded("a draw")}", "2 {padded("a win")}"]
+  })
+}
+
 test "pages are listed in the order of their headers, a few at a time or by magazine" {
   with_server(() => {
     ann = add_archivist("ann")
