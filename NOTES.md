@@ -13,6 +13,11 @@ None.
 5. A capture that was accepted is decoded once, even if the server crashes. I see all of its pages
    or none of them.
 6. Nobody else sees or deletes my captures.
+7. A capture that says `decoded` can be browsed and downloaded, whole and promptly, whatever else the
+   archive holds or has held. At the largest size, a download takes under 10 seconds, and listing
+   pages or showing one takes under a second.
+8. A download has exactly that capture's rows, by page and then by row number, and only its
+   archivist can get it.
 
 ## Other rules
 - A capture is a run of 42-byte packets, and each byte has odd parity.

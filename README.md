@@ -77,5 +77,9 @@ Checked at run time: the database refuses a row that isn't forty characters.
 Only tested:
 - That the decoder's pages and counts are the ones saved, shown and downloaded. test/largest.py
   compares them with a second decoder's, on captures of the largest size.
+- That a decoded capture downloads within 10 seconds, and is browsed within one, whatever came
+  before it. test/earlier_captures.py and test/histories.py try that after uploads, deletions and
+  stale statistics in Postgres. They need `psql`.
+- That a capture that's deleted while it's being read is answered whole or not at all.
 - That an accepted capture is decoded once and whole, through simulated crashes and lost replies.
 - That archivists can't reach each other's captures, and the limits on uploads.
