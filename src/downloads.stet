@@ -13,7 +13,9 @@ import ./captures
 import ./packets { Magazine, RowNumber, RowText }
 
 pub fn add_routes(edit router: http.Router<Text>) {
-  router.with(http.Options { priority: :low }, group => {
+  // The largest capture's rows are read in one stretch of about 100 ms, which on a slow or busy
+  // machine passes the usual limit of 250 ms.
+  router.with(http.Options { priority: :low, cpu: 10s }, group => {
     group.query("GET /captures/:id/pages.csv", download)
   })
 }

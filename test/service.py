@@ -48,9 +48,9 @@ def is_up():
 
 
 @contextmanager
-def running(**settings):
+def running(under=(), **settings):
     environment = {**os.environ, "ADMIN_TOKEN": ADMIN_TOKEN, **settings}
-    server = subprocess.Popen([os.environ["PROGRAM"]], env=environment)
+    server = subprocess.Popen([*under, os.environ["PROGRAM"]], env=environment)
     try:
         wait_until(is_up)
         yield

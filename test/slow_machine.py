@@ -1,0 +1,26 @@
+#!/usr/bin/env python3
+"""The largest capture still downloads on a machine that's several times slower than this one.
+
+valgrind stands in for that machine. With no tool, all that it does is slow the server down."""
+import os
+import shutil
+from pathlib import Path
+
+from archive import capture_of, download, keep
+from service import add_archivist, decode, running
+
+
+def main():
+    if not shutil.which("valgrind"):
+        Path(os.environ["SKIP_FILE"]).write_text("this needs valgrind")
+        return
+
+    content = capture_of(9_920)
+    with running():
+        ann = add_archivist("ann")
+        capture = keep(ann, content)
+    with running(under=["valgrind", "-q", "--tool=none"]):
+        assert download(ann, f"{capture}/pages.csv")[1:] == decode(content)[1]
+
+
+main()
