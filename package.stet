@@ -8,3 +8,6 @@ limits src/main.stet
   // One file says which rows a statement can reach. Plain SQL can reach any.
   only src/access may use server/tables
   nobody may use db.unchecked
+
+  // Every table has an owner, whose condition the library adds. These would go round that.
+  nobody may use tables.Shared.rows, other opt-outs

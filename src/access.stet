@@ -1,5 +1,5 @@
 // Who is calling, and which rows they may reach. A statement takes each table from one of these
-// functions, which adds the owner's condition, so a handler can't forget it.
+// functions, and the library adds the owner's condition, so a handler can't forget it.
 
 import json { Json }
 import keys
@@ -60,11 +60,17 @@ pub Captures is row_ids.Table {
 
 pub type Pages {}
 
-Pages is tables.Shared { name = "page" }
+Pages is tables.OfMember {
+  name = "page"
+  member_column = "archivist_id"
+}
 
 pub type PageRows {}
 
-PageRows is tables.Shared { name = "page_row" }
+PageRows is tables.OfMember {
+  name = "page_row"
+  member_column = "archivist_id"
+}
 
 pub fn accounts_for_staff(staff: Staff<Text>) -> sql.Writable<Accounts, sql.Everyone> {
   Accounts.whole().for_staff(staff)
@@ -76,19 +82,12 @@ pub fn captures(archivist: auth.Owner) -> sql.Writable<Captures> { Captures.writ
 //
 // Read each by itself, and don't join it to anything. Until Postgres has statistics of a new
 // capture, it expects about one row, and may read the other side of a join again for each of
-// 238,095. tables.OfParent would be such a join, but this `exists` names no column of the row, so
-// it's run once.
-fn in_own_capture<T: sql.Named>(archivist: auth.Owner, capture_id: Int) -> sql.Where<T> {
-  """
-    capture_id = {capture_id}
-      and exists (select 1 from {captures(archivist)} where capture.id = {capture_id})
-    """
+// 238,095. tables.OfParent would be such a join, so each row names its archivist, and a foreign key
+// makes that the capture's.
+pub fn pages(archivist: auth.Owner, capture_id: Int) -> sql.Writable<Pages> {
+  Pages.writable(archivist).where("capture_id = {capture_id}")
 }
 
-pub fn pages(archivist: auth.Owner, capture_id: Int) -> sql.Writable<Pages, sql.Everyone> {
-  Pages.rows().restrict_to(in_own_capture<Pages>(archivist, capture_id))
-}
-
-pub fn page_rows(archivist: auth.Owner, capture_id: Int) -> sql.Writable<PageRows, sql.Everyone> {
-  PageRows.rows().restrict_to(in_own_capture<PageRows>(archivist, capture_id))
+pub fn page_rows(archivist: auth.Owner, capture_id: Int) -> sql.Writable<PageRows> {
+  PageRows.writable(archivist).where("capture_id = {capture_id}")
 }

@@ -62,5 +62,48 @@ pub Migrations is db.Schema {
           primary key (capture_id, page_number, number))
         """,
     ),
+    db.step(
+      "key_capture_by_archivist",
+      "create unique index concurrently if not exists capture_of_archivist on capture (archivist_id, id)",
+    ),
+    db.step("drop_capture_by_archivist", "drop index concurrently if exists capture_by_archivist"),
+
+    // `match full` refuses a row with no archivist. So a build from before these steps can't save
+    // pages that nobody could read. Its jobs fail, and wait for a newer build.
+    db.step(
+      "add_page_archivist",
+      """
+        alter table page add archivist_id bigint,
+          add constraint page_in_own_capture foreign key (archivist_id, capture_id)
+            references capture (archivist_id, id) match full on delete cascade not valid
+        """,
+    ).block_rollback(),
+    db.step(
+      "add_page_row_archivist",
+      """
+        alter table page_row add archivist_id bigint,
+          add constraint page_row_in_own_capture foreign key (archivist_id, capture_id)
+            references capture (archivist_id, id) match full on delete cascade not valid
+        """,
+    ),
+    db.step(
+      "fill_page_archivist",
+      """
+        update page set archivist_id = (select archivist_id from capture where id = capture_id);
+        alter table page validate constraint page_in_own_capture
+        """,
+    ),
+    db.step(
+      "fill_page_row_archivist",
+      """
+        update page_row set archivist_id = (select archivist_id from capture where id = capture_id);
+        alter table page_row validate constraint page_row_in_own_capture
+        """,
+    ),
+    db.step("drop_page_capture_key", "alter table page drop constraint page_capture_id_fkey"),
+    db.step(
+      "drop_page_row_capture_key",
+      "alter table page_row drop constraint page_row_capture_id_fkey",
+    ),
   ]
 }

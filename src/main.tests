@@ -355,8 +355,33 @@ test "a capture's pages and rows are reached only as its archivist" {
       expect db.one<Int>("select count(*) from {access.page_rows(as_bo, id)}") == 0
       expect db.execute("""
         insert into {access.pages(as_bo, id)} (capture_id, number, magazine) values ({id}, 4, 1)
-        """) fails error.Error { status: 403, .. }
+        """) fails error.Error { cause: :foreign_key("page_in_own_capture"), .. }
+      expect db.execute("""
+        insert into {access.page_rows(as_bo, id)} (capture_id, page_number, number, text)
+        values ({id}, 1, 9, {padded("planted")})
+        """) fails error.Error { cause: :foreign_key("page_row_in_own_capture"), .. }
     }
+  })
+}
+
+test "pages that were saved before they named an archivist are still theirs alone" {
+  saved: Sql = """
+    insert into account (name, role) values ('ann', 'archivist');
+    insert into capture (archivist_id, file_name, content,
+      decoded_at, pages, discarded_rows, unreadable_packets, trailing_bytes)
+    values (2, 'a', '', now(), 1, 0, 0, 0), (1, 'b', '', now(), 1, 0, 0, 0);
+    insert into page values (1, 1, 7), (2, 1, 8);
+    insert into page_row values (1, 1, 0, rpad('ANN', 40)), (2, 1, 0, rpad('ADMIN', 40))
+    """
+  test_db.run(main, database.Migrations.steps[..6], inserts: [saved], () => {
+    ann = with_token("ann", admin().post("/accounts/2/token", "").text_at("token"))
+    expect rows_of(ann, 1, 1) == ["0 {padded("ANN")}"]
+    expect rows_of(admin(), 2, 1) == ["0 {padded("ADMIN")}"]
+    expect ann.get("/captures/2/pages/1").status() == 404
+
+    expect ann.delete("/captures/1").status() == 204
+    expect count_of("select capture_id from page") == 2
+    expect count_of("select capture_id from page_row") == 2
   })
 }
 
