@@ -11,3 +11,6 @@ limits src/main.stet
 
   // Every table has an owner, whose condition the library adds. These would go round that.
   nobody may use tables.Shared.rows, other opt-outs
+
+  // The database checks a capture's pages when it's marked as decoded, so nothing else writes them.
+  only src/decoding may use src/access.pages_to_save, src/access.page_rows_to_save

@@ -84,10 +84,17 @@ pub fn captures(archivist: auth.Owner) -> sql.Writable<Captures> { Captures.writ
 // capture, it expects about one row, and may read the other side of a join again for each of
 // 238,095. tables.OfParent would be such a join, so each row names its archivist, and a foreign key
 // makes that the capture's.
-pub fn pages(archivist: auth.Owner, capture_id: Int) -> sql.Writable<Pages> {
-  Pages.writable(archivist).where("capture_id = {capture_id}")
+pub fn pages(archivist: auth.Owner, capture_id: Int) -> sql.Rows<Pages> {
+  Pages.readable(archivist).where("capture_id = {capture_id}")
 }
 
-pub fn page_rows(archivist: auth.Owner, capture_id: Int) -> sql.Writable<PageRows> {
-  PageRows.writable(archivist).where("capture_id = {capture_id}")
+pub fn page_rows(archivist: auth.Owner, capture_id: Int) -> sql.Rows<PageRows> {
+  PageRows.readable(archivist).where("capture_id = {capture_id}")
+}
+
+// package.stet keeps these two for the job that decodes a capture.
+pub fn pages_to_save(archivist: auth.Owner) -> sql.Writable<Pages> { Pages.writable(archivist) }
+
+pub fn page_rows_to_save(archivist: auth.Owner) -> sql.Writable<PageRows> {
+  PageRows.writable(archivist)
 }

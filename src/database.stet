@@ -105,5 +105,40 @@ pub Migrations is db.Schema {
       "drop_page_row_capture_key",
       "alter table page_row drop constraint page_row_capture_id_fkey",
     ),
+
+    // A download and a list of pages match by position, so they rely on these three rules. They're
+    // checked once, at the commit that marks a capture as decoded, and package.stet keeps other
+    // code from writing pages. server/db_rules would fire for each row, which takes the largest
+    // capture's deletion from 0.4 s to 9 s. They count rows, which a table's key keeps distinct,
+    // since a join or a foreign key from rows to pages could be slow for the reason that
+    // access.stet gives.
+    db.step(
+      "check_pages_when_decoded",
+      """
+        create function check_pages() returns trigger language plpgsql
+        set search_path from current as $$
+        declare
+          broken text := case
+            when new.pages <> (select count(*) from page where capture_id = new.id)
+              or exists (select 1 from page
+                where capture_id = new.id and number not between 1 and new.pages)
+              then 'pages_are_numbered_from_1'
+            when exists (select 1 from page_row
+                where capture_id = new.id and page_number not between 1 and new.pages)
+              then 'each_row_has_a_page'
+            when new.pages <> (select count(*) from page_row where capture_id = new.id and number = 0)
+              then 'each_page_has_a_header'
+          end;
+        begin
+          if broken is null then return null; end if;
+          raise check_violation using
+            constraint = broken, message = format('capture %s breaks %s', new.id, broken);
+        end $$;
+        create constraint trigger pages_fit_capture after insert or update on capture
+          deferrable initially deferred
+          for each row when (new.pages is not null) execute function check_pages()
+        """,
+    ),
+    db.step("check_saved_captures", "update capture set pages = pages where pages is not null"),
   ]
 }

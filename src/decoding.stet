@@ -72,6 +72,6 @@ fn save(archivist: Owner, edit tx: Tx, job: ToDecode, answer: Decoded?) {
     for number, text in page.rows { rows.push(NewRow { capture_id, page_number, number, text }) }
   }
 
-  _ = tx.insert_all(access.pages(archivist, capture_id), pages)
-  _ = tx.insert_all(access.page_rows(archivist, capture_id), rows)
+  _ = tx.insert_all(access.pages_to_save(archivist), pages)
+  _ = tx.insert_all(access.page_rows_to_save(archivist), rows)
 }

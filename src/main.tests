@@ -354,10 +354,10 @@ test "a capture's pages and rows are reached only as its archivist" {
       expect db.one<Int>("select count(*) from {access.pages(as_bo, id)}") == 0
       expect db.one<Int>("select count(*) from {access.page_rows(as_bo, id)}") == 0
       expect db.execute("""
-        insert into {access.pages(as_bo, id)} (capture_id, number, magazine) values ({id}, 4, 1)
+        insert into {access.pages_to_save(as_bo)} (capture_id, number, magazine) values ({id}, 4, 1)
         """) fails error.Error { cause: :foreign_key("page_in_own_capture"), .. }
       expect db.execute("""
-        insert into {access.page_rows(as_bo, id)} (capture_id, page_number, number, text)
+        insert into {access.page_rows_to_save(as_bo)} (capture_id, page_number, number, text)
         values ({id}, 1, 9, {padded("planted")})
         """) fails error.Error { cause: :foreign_key("page_row_in_own_capture"), .. }
     }
