@@ -12,7 +12,7 @@ spec fn is_header_in(packet: Packet, magazine: Int) -> Bool {
 }
 
 // Whether the packet at `at` is in the page's magazine, and arrived while the page was open.
-spec fn belongs_on(stream: [Packet], at: Int, header_at: Int) -> Bool {
+pub spec fn belongs_on(stream: [Packet], at: Int, header_at: Int) -> Bool {
   0 <= header_at <= at < stream.size
     and is_header_in(stream[header_at], stream[at].magazine)
     and every since in header_at + 1..at + 1 {
@@ -20,7 +20,7 @@ spec fn belongs_on(stream: [Packet], at: Int, header_at: Int) -> Bool {
     }
 }
 
-spec fn comes_before_any_header(stream: [Packet], at: Int) -> Bool {
+pub spec fn comes_before_any_header(stream: [Packet], at: Int) -> Bool {
   0 <= at < stream.size
     and every earlier in 0..at + 1 { not is_header_in(stream[earlier], stream[at].magazine) }
 }
@@ -34,17 +34,19 @@ spec fn has_last_copies(page: Page, stream: [Packet], end: Int) -> Bool {
   }
 }
 
-spec fn is_last_copy(stream: [Packet], at: Int, header_at: Int, end: Int) -> Bool {
+pub spec fn is_last_copy(stream: [Packet], at: Int, header_at: Int, end: Int) -> Bool {
   0 <= at < end <= stream.size and every later in at + 1..end {
     not (belongs_on(stream, later, header_at) and stream[later].row == stream[at].row)
   }
 }
 
-// Whether each of the page's rows was sent for that page, with that number and that text.
-spec fn has_only_own_rows(page: Page, stream: [Packet]) -> Bool {
+// Whether each of the page's rows is the last copy that was sent for that page with that number, of
+// the first `end` packets.
+spec fn has_only_own_rows(page: Page, stream: [Packet], end: Int) -> Bool {
   every number, text in page.rows {
     any at in 0..stream.size {
       belongs_on(stream, at, page.header_at)
+        and is_last_copy(stream, at, page.header_at, end)
         and stream[at].row == number
         and stream[at].text == text
     }
@@ -64,7 +66,8 @@ pub fn assemble(stream: [Packet]) -> Assembly {
     == range_list(0, stream.size).count(at => comes_before_any_header(stream, at))
 
   // No page shows text that was meant for another.
-  claim every page in result.pages { has_only_own_rows(page, stream) }
+  claim every page in result.pages { has_only_own_rows(page, stream, stream.size) }
+  claim every page in result.pages { page.rows.has(0) }
 
   var pages = List<Page>(), discarded_rows = 0
   var open_pages = Map<Magazine, Size>()  // each magazine's open page, as a position in `pages`
@@ -89,7 +92,8 @@ pub fn assemble(stream: [Packet]) -> Assembly {
     }
 
     invariant every page in pages { has_last_copies(page, stream, at) }
-    invariant every page in pages { has_only_own_rows(page, stream) }
+    invariant every page in pages { has_only_own_rows(page, stream, at) }
+    invariant every page in pages { page.rows.has(0) }
     invariant discarded_rows
       == range_list(0, at).count(each => comes_before_any_header(stream, each))
 

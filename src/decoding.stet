@@ -1,15 +1,14 @@
 // The background job that decodes a capture. It's added in the upload's transaction, and removed in
 // the one that saves the pages, so a crash can neither lose it nor leave it half done.
 import json { Json }
-import sql { Row }
+import sql
 import tasks
 import server/auth { Owner }
 import server/db { Tx }
 import server/jobs
 import server/jobs_sql
-import ./access
-import ./assembly { Assembly }
-import ./packets { RowText }
+import ./access { PageRows, Pages }
+import ./records { Counts, PageRecord, Records, RowRecord }
 
 data ToDecode { capture_id: Int }
 ToDecode is Json { is_saved = true }
@@ -31,47 +30,66 @@ pub fn run() {
   Decodings {}.run(:exact, decode, save, options)
 }
 
-data Decoded { assembly: Assembly, unreadable_packets: Int, trailing_bytes: Int }
-
 // Returns none if the capture has been deleted.
-fn decode(archivist: Owner, job: jobs.Job<ToDecode>) -> Decoded? {
-  content = try db.one<List<u8>>(
-    "select content from {access.captures(archivist)} where id = {job.value.capture_id}"
-  )
-  reading = packets.read(content)
-  Decoded {
-    assembly: assembly.assemble(reading.packets),
-    unreadable_packets: reading.unreadable_packets,
-    trailing_bytes: reading.trailing_bytes,
-  }
+fn content_of(archivist: Owner, capture_id: Int) -> List<u8>? {
+  db.one<List<u8>>("select content from {access.captures(archivist)} where id = {capture_id}")
 }
 
-data NewPage is Row { capture_id: Int, number: Int, magazine: Int }
-data NewRow is Row { capture_id: Int, page_number: Int, number: Int, text: RowText }
+fn decode(archivist: Owner, job: jobs.Job<ToDecode>) -> Records? {
+  claim before content_of(_, capture_id) { capture_id == job.value.capture_id }
+  claim if succeeds {
+    match result {
+      some(decoded) => any content_of(_, capture_id) returned some(content) {
+        decoded == records.decode(capture_id, content)
+      }
+      none => content_of returned none
+    }
+  }
 
-fn save(archivist: Owner, edit tx: Tx, job: ToDecode, answer: Decoded?) {
-  decoded = answer else return
-  capture_id = job.capture_id
+  capture_id = job.value.capture_id
+  records.decode(capture_id, try content_of(archivist, capture_id))
+}
 
-  // This comes first because it locks the capture, so that a deletion waits for the pages.
+// Returns false if the capture has been deleted.
+fn mark_decoded(archivist: Owner, edit tx: Tx, capture_id: Int, counts: Counts) -> Bool {
   updated = tx.execute_and_count("""
     update {access.captures(archivist)}
     set decoded_at = now(),
-      pages = {decoded.assembly.pages.size},
-      discarded_rows = {decoded.assembly.discarded_rows},
-      unreadable_packets = {decoded.unreadable_packets},
-      trailing_bytes = {decoded.trailing_bytes}
+      pages = {counts.pages},
+      discarded_rows = {counts.discarded_rows},
+      unreadable_packets = {counts.unreadable_packets},
+      trailing_bytes = {counts.trailing_bytes}
     where id = {capture_id}
     """)
-  if updated == 0 { return }  // It was deleted while it was being decoded.
+  updated > 0
+}
 
-  var pages = List<NewPage>(), rows = List<NewRow>()
-  for index, page in decoded.assembly.pages {
-    page_number = index + 1
-    pages.push(NewPage { capture_id, number: page_number, magazine: page.magazine })
-    for number, text in page.rows { rows.push(NewRow { capture_id, page_number, number, text }) }
+fn save(archivist: Owner, edit tx: Tx, job: ToDecode, answer: Records?) {
+  // It saves what was decoded, and nothing else.
+  claim before mark_decoded(_, _, capture_id, counts) {
+    capture_id == job.capture_id and answer is some(decoded) and counts == decoded.counts
   }
 
-  _ = tx.insert_all(access.pages_to_save(archivist), pages)
-  _ = tx.insert_all(access.page_rows_to_save(archivist), rows)
+  claim before Tx.insert_all<Pages, sql.OneOwner, PageRecord>(_, _, items, _) {
+    mark_decoded returned true and answer is some(decoded) and items == decoded.pages
+  }
+
+  claim before Tx.insert_all<PageRows, sql.OneOwner, RowRecord>(_, _, items, _) {
+    mark_decoded returned true and answer is some(decoded) and items == decoded.rows
+  }
+
+  // It saves all of that, unless the capture has been deleted.
+  claim if succeeds and answer is not none {
+    mark_decoded returned false
+      or (Tx.insert_all<Pages, sql.OneOwner, PageRecord> returned _
+        and Tx.insert_all<PageRows, sql.OneOwner, RowRecord> returned _)
+  }
+
+  decoded = answer else return
+
+  // This comes first because it locks the capture, so that a deletion waits for the pages.
+  if not mark_decoded(archivist, edit tx, job.capture_id, decoded.counts) { return }
+
+  _ = tx.insert_all(access.pages_to_save(archivist), decoded.pages)
+  _ = tx.insert_all(access.page_rows_to_save(archivist), decoded.rows)
 }
