@@ -3,6 +3,7 @@ import csv
 import error
 import sql { Row }
 import tasks
+import server/auth { Owner }
 import server/db { Tx }
 import server/http { SignedIn }
 import server/row_ids { Id }
@@ -11,6 +12,7 @@ import server/verbs { Verbs }
 import ./access { Captures }
 import ./captures
 import ./packets { Magazine, RowNumber, RowText }
+import ./records
 
 pub fn add_routes(edit router: http.Router<Text>) {
   // The largest capture's rows are read in one stretch of about 100 ms, which on a slow or busy
@@ -26,38 +28,98 @@ data Wanted is http.Query { exact: Bool = false }
 
 data Line is Row { page: Int, row: RowNumber, text: RowText }
 
-fn download(
-  caller: SignedIn<Text>,
-  edit tx: Tx,
-  id: Id<Captures>,
-  wanted: Wanted,
-) -> http.Response {
-  captures.check_decoded(caller, edit tx, id)
+// Pages are numbered from 1 with no gaps, so page n's magazine is at n - 1.
+fn magazines_of(archivist: Owner, edit tx: Tx, capture_id: Int) -> List<Magazine> {
+  tx.all<Magazine>("select magazine from {access.pages(archivist, capture_id)} order by number")
+}
 
-  // Pages are numbered from 1 with no gaps, so page n's magazine is at n - 1.
-  magazines = tx.all<Magazine>(
-    "select magazine from {access.pages(caller.owner(), id.value)} order by number"
-  )
-  lines = tx.all<Line>("""
+fn lines_of(archivist: Owner, edit tx: Tx, capture_id: Int) -> List<Line> {
+  tx.all<Line>("""
     select page_number as page, number as row, text
-    from {access.page_rows(caller.owner(), id.value)} order by page_number, number
+    from {access.page_rows(archivist, capture_id)} order by page_number, number
     """)
+}
 
-  var sheet = if wanted.exact {
+// If the database gives back what the job saved, then matching by position is sound: each line has
+// the magazine, the row number and the text of one packet in the upload.
+pub proof fn each_line_was_broadcast(capture_id: Int, content: [u8]) {
+  spec saved = records.decode(capture_id, content)
+  spec magazines = saved.pages.map(page => page.magazine)
+  claim every row in saved.rows {
+    1 <= row.page_number <= magazines.size and any packet in packets.read(content).packets {
+      packet.magazine == magazines[row.page_number - 1]
+        and packet.row == row.number
+        and packet.text == row.text
+    }
+  }
+}
+
+spec fn are_cells_of(cells: [Text], line: Line, magazines: [Magazine]) -> Bool {
+  cells.size == 4
+    and 1 <= line.page <= magazines.size
+    and cells[0] == signed_decimal(line.page)
+    and cells[1] == signed_decimal(magazines[line.page - 1])
+    and cells[2] == signed_decimal(line.row)
+    and cells[3] == line.text
+}
+
+fn sheet_of(lines: [Line], magazines: [Magazine], is_exact: Bool) -> csv.Writer {
+  // After the heading, each line is written once, in order, and none is left out.
+  claim before csv.Writer.write_row(_, cells) {
+    written = csv.Writer.write_row.calls.size
+    written == 0 or (written <= lines.size and are_cells_of(cells, lines[written - 1], magazines))
+  }
+
+  claim if succeeds { csv.Writer.write_row.calls.size == 1 + lines.size }
+  claim before csv.Writer.write_row(sheet, _) { sheet.escapes_formulas() == not is_exact }
+
+  var sheet = if is_exact {
     csv.Writer.for_programs(',')
   } else {
     csv.Writer.for_people(',', [:general, :general, :general, :words])
   }
 
   sheet.write_row(["page", "magazine", "row", "text"])
-  for batch in lines.chunks(1_000) {
-    for line in batch {
-      sheet.write_row(["{line.page}", "{magazines[line.page - 1]}", "{line.row}", line.text])
-    }
+  for at, line in lines {
+    invariant csv.Writer.write_row.calls.size == 1 + at
+    invariant sheet.escapes_formulas() == not is_exact
+
+    sheet.write_row(["{line.page}", "{magazines[line.page - 1]}", "{line.row}", line.text])
 
     // A large sheet would otherwise hold up the core's other requests.
-    if not tasks.yield_now() { fail error.unavailable("the download was canceled") }
+    if at % 1_000 == 0 and not tasks.yield_now() {
+      fail error.unavailable("the download was canceled")
+    }
   }
 
-  sheets.download("capture-{id.value}.csv", sheet)
+  sheet
+}
+
+fn download(
+  caller: SignedIn<Text>,
+  edit tx: Tx,
+  id: Id<Captures>,
+  wanted: Wanted,
+) -> http.Response {
+  // The sheet is made from all that was read of this capture.
+  claim before sheet_of(lines, _, _) {
+    any lines_of(_, _, capture_id) returned found { capture_id == id.value and found == lines }
+  }
+
+  claim before sheet_of(_, magazines, _) {
+    any magazines_of(_, _, capture_id) returned found {
+      capture_id == id.value and found == magazines
+    }
+  }
+
+  claim before sheet_of(_, _, is_exact) { is_exact == wanted.exact }
+  claim before sheets.download(_, sheet) { last sheet_of returned made and identical(sheet, made) }
+  claim if succeeds {
+    last sheets.download returned sent and identical(result, sent)
+  }
+
+  captures.check_decoded(caller, edit tx, id)
+  magazines = magazines_of(caller.owner(), edit tx, id.value)
+  lines = lines_of(caller.owner(), edit tx, id.value)
+  sheets.download("capture-{id.value}.csv", sheet_of(lines, magazines, wanted.exact))
 }

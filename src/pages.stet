@@ -20,6 +20,18 @@ data ListedPage is Row { number: Int, magazine: Magazine }
 data Heading is Json { number: Int, magazine: Magazine, header: RowText }
 data Filter is http.Query { magazine: Magazine? = none }
 
+fn find_pages(
+  caller: SignedIn<Text>,
+  edit tx: Tx,
+  id: Id<Captures>,
+  filter: Filter,
+  wanted: db.PageRequest,
+) -> db.Page<ListedPage> {
+  var pages = access.pages(caller.owner(), id.value)
+  if filter.magazine is some(magazine) { pages = pages.where("magazine = {magazine}") }
+  tx.page<ListedPage>(pages, "number", wanted)
+}
+
 // Every page has a header, so given page numbers in order, this returns one for each. Without the
 // `between`, Postgres reads all of a new capture's rows to find them.
 fn headers_of(
@@ -44,11 +56,25 @@ fn list(
   filter: Filter,
   paging: owned.Wanted<100>,
 ) -> db.Page<Heading> {
-  captures.check_decoded(caller, edit tx, id)
-  var pages = access.pages(caller.owner(), id.value)
-  if filter.magazine is some(magazine) { pages = pages.where("magazine = {magazine}") }
-  found = tx.page<ListedPage>(pages, "number", paging.page())
+  // Each page that was found is listed, in order, with the header that was read for its number.
+  claim before headers_of(_, _, _, numbers) {
+    last find_pages returned listed and numbers == listed.items.map(page => page.number)
+  }
 
+  claim if succeeds {
+    last find_pages returned listed
+      and last headers_of returned texts
+      and result.next == listed.next
+      and result.items.size == listed.items.size
+      and every at, heading in result.items {
+        heading.number == listed.items[at].number
+          and heading.magazine == listed.items[at].magazine
+          and texts.get(at) == heading.header
+      }
+  }
+
+  captures.check_decoded(caller, edit tx, id)
+  found = find_pages(caller, edit tx, id, filter, paging.page())
   headers = headers_of(caller, edit tx, id, found.items.map(page => page.number))
 
   var items = List<Heading>()
