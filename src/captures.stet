@@ -65,6 +65,8 @@ fn show(caller: SignedIn<Text>, edit tx: Tx, id: Id<Captures>) -> Capture {
 
 // An empty answer would look like a capture with no pages, so one that's still waiting gets 409.
 pub fn check_decoded(caller: SignedIn<Text>, edit tx: Tx, id: Id<Captures>) {
+  claim if succeeds { show(id: id) returned Capture { status: :decoded, .. } }
+
   if show(caller, edit tx, id).status is :waiting {
     fail error.conflict("The capture hasn't been decoded yet.", code: "not_decoded")
   }

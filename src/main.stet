@@ -10,6 +10,7 @@ import system
 import server/config
 import server/db { Db }
 import server/http
+import server/owned
 import ./access { Role }
 import ./accounts
 import ./captures
@@ -17,6 +18,22 @@ import ./database
 import ./decoding
 import ./downloads
 import ./pages
+
+// These cover every route and job, including those that are added later.
+
+// Only accounts are ever reached without their owner's condition, by staff or to check a token.
+claim never uses owned.Whole.for_staff except [access.accounts_for_staff]
+claim never uses owned.Whole.find_by_token except [access.sign_in]
+
+// Pages and rows are read only after their capture was found to be the caller's, and decoded, in
+// the same snapshot.
+claim before access.pages(_, capture_id) inside db.snapshot {
+  any captures.check_decoded(_, _, id) returned _ { id.value == capture_id }
+}
+
+claim before access.page_rows(_, capture_id) inside db.snapshot {
+  any captures.check_decoded(_, _, id) returned _ { id.value == capture_id }
+}
 
 fn add_routes(edit router: http.Router<Text>) {
   accounts.add_routes(edit router)

@@ -10,6 +10,7 @@ import server/access_test { Customer }
 import server/db { Schema }
 import server/scenarios { Reply, TestClient, anonymous, as_user, becomes_true, wait }
 import server/test_db
+import server/two_worlds
 import ./access
 import ./broadcast { damaged, packet, padded }
 
@@ -382,6 +383,51 @@ test "pages that were saved before they named an archivist are still theirs alon
     expect ann.delete("/captures/1").status() == 204
     expect count_of("select capture_id from page") == 2
     expect count_of("select capture_id from page_row") == 2
+  })
+}
+
+// An upload's id counts everyone's uploads, which is why that route is left out here. NOTES.md asks
+// whether it should.
+test "nobody else can tell that an archivist has a capture, except by the id of their own next one" {
+  set_time_limit(5m)
+  two_worlds.run(
+    with_server,
+    worlds => {
+      (ann, bo) = (add_archivist("ann"), add_archivist("bo"))
+      _ = upload_and_wait(bo, evening())
+      _ = worlds.secretly(owner: ann, outsiders: [bo, admin(), anonymous()], () => {
+        ann.get("/captures/{upload_and_wait(ann, evening())}")
+      })
+
+      worlds.also_get(["/captures?limit=1", "/captures/2/pages?magazine=1"])
+    },
+    except: ["POST /captures"],
+  )
+}
+
+test "an upload's id is the next one in the whole archive" {
+  with_server(() => {
+    (ann, bo) = (add_archivist("ann"), add_archivist("bo"))
+    expect [bo, ann, ann, bo].map(client => upload(client, "").int_at("id")) == [1, 2, 3, 4]
+  })
+}
+
+test "no reply depends on what's in someone else's capture, or on its name or its key" {
+  set_time_limit(5m)
+  two_worlds.run(with_server, worlds => {
+    ann = add_archivist("ann")
+    bo = add_archivist("bo")
+    _ = worlds.secretly_either(
+      owner: ann,
+      outsiders: [bo, admin(), anonymous()],
+      () => upload(ann.with_header("idempotency-key", "mine"), evening()),
+      () => upload(ann, packet(9, 0, "SECRET"), "secret.cap"),
+    )
+
+    // Bo sends what Ann did in one world, and so would meet any check for duplicates.
+    _ = upload(bo.with_header("idempotency-key", "mine"), evening())
+    wait(1m)
+    worlds.also_get(["/captures/1/pages?magazine=9", "/captures/2/pages?magazine=9"])
   })
 }
 
