@@ -55,12 +55,17 @@ that page, and can replace its rows.
 | `GET /captures`, `GET /captures/:id` | Your captures. A `status` is `waiting`, and then `decoded`, with the counts |
 | `GET /captures/:id/pages` | Each page's number, magazine and header. `?magazine=1` keeps to one magazine |
 | `GET /captures/:id/pages/:number` | A page with its rows |
-| `GET /captures/:id/pages.csv` | Every row, as `page,magazine,row,text`. Text that a spreadsheet would run or change gets a `'`, so for the exact forty characters add `?exact=true` |
+| `GET /captures/:id/pages.csv` | Every row, as `page,magazine,row,text`. It adds `'` marks, so for the exact forty characters add `?exact=true` |
 | `DELETE /captures/:id` | Deletes a capture and its pages |
 | `POST /accounts`, `POST /accounts/:id/token` | Staff add an `archivist` or `staff` account, and replace its token |
 | `GET /healthz` | Whether the server is up. Only this needs no token |
 
 A list takes `limit`, up to 100, and `after`, which is the last reply's `next`.
+
+**The usual download changes some rows.** Text that a spreadsheet would run or change gets a `'` in
+front, as in `'=====` and `'007`. One can also go inside a row, after a comma or a semicolon, in case
+the spreadsheet splits cells there: `a;=b` becomes `a;'=b`, and `Oslo -3,-5 snow` becomes
+`Oslo -3,'-5 snow`. Such a row is longer than forty characters.
 
 ## What's proved, and what's tested
 Proved of the decoder, for every capture that it returns from:

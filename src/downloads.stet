@@ -22,8 +22,9 @@ pub fn add_routes(edit router: http.Router<Text>) {
   })
 }
 
-// A row such as "=====" would run as a formula in a spreadsheet, so it gets a ' in front, unless
-// the caller asks for the exact text.
+// A row such as "=====" would run as a formula in a spreadsheet, so it gets a ' in front. One may
+// also go inside a row, after a comma or a semicolon, where a spreadsheet that's set to another
+// separator would start a cell: "a;=b" becomes "a;'=b". The exact text has neither.
 data Wanted is http.Query { exact: Bool = false }
 
 data Line is Row { page: Int, row: RowNumber, text: RowText }

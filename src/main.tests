@@ -272,6 +272,32 @@ test "in the usual download, a row can't run as a formula" {
   })
 }
 
+// Each is a row, and what the usual download has for it.
+const marked_rows: List<(Str, Str)> = [
+  ("Oslo -3,-5 snow", "Oslo -3,'-5 snow"),
+  ("Oslo -3,-5", "Oslo -3,-5"),  // What follows the comma is only a number, so it can't run.
+  ("a;=b", "a;'=b"),
+  ("=a,@b;+c", "'=a,'@b;'+c"),
+  ("007", "'007"),
+  ("'=a", "''=a"),
+  ("Oslo -3, -5; a=b", "Oslo -3, -5; a=b"),
+]
+
+test "the usual download marks a row inside as well as in front, and the exact one never does" {
+  with_server(() => {
+    ann = add_archivist("ann")
+    id = upload_and_wait(ann, marked_rows.flat_map(((row, _)) => packet(1, 0, row)))
+    usual = csv.rows(ann.get("/captures/{id}/pages.csv").body, ',')[1..].map(line => line[3])
+    exact =
+      csv.rows(ann.get("/captures/{id}/pages.csv?exact=true").body, ',')[1..].map(line => line[3])
+    expect usual.map(text => text.trim()) == marked_rows.map(((_, marked)) => marked)
+    expect exact == marked_rows.map(((row, _)) => padded(row))
+
+    // The marks are added to the forty characters, and replace none.
+    expect usual.map(text => csv.unescape_formula(text)) == exact
+  })
+}
+
 test "deleting a capture deletes its pages, and no others" {
   with_server(() => {
     (ann, bo) = (add_archivist("ann"), add_archivist("bo"))
