@@ -1,7 +1,11 @@
 # Notes
 
 ## Open questions
-None.
+- Should a capture's id be random? Ids count up across all archivists, so from the gaps in mine I can
+  tell how many uploads others made in between, though not whose or what. They stay as they are for
+  now, since random ones would change what clients see, and the order of a list goes by them.
+- Should a different file under a used `idempotency-key` get an error of its own? It gets
+  `already_done`, which a client may take to mean that this file was saved.
 
 ## Rules that must always hold
 1. A page closes only at the next header in its own magazine, or at the end of the capture. A header
@@ -30,8 +34,10 @@ None.
 - A page has only the rows that were sent for it, in order of their numbers. Gaps aren't filled.
 - Each capture is decoded by itself, so no page carries on into the next. An empty one has no pages.
 - Until a capture is decoded, its pages and its download get 409 `not_decoded`.
-- Someone else's capture gets 404, even for staff.
+- Someone else's capture gets 404, even for staff. But staff can issue a token for any account, the
+  admin's too, and whoever has an account's token counts as that archivist in rules 6 and 8.
 - An archivist keeps at most 1,000 captures, and an upload past that gets 409 `quota`. A file that's
   too large gets 413, and one whose name is over 255 characters gets 400.
-- Uploading a file again makes another capture. But the same request under the same
-  `idempotency-key` header gets 409 `already_done`, and saves nothing.
+- Uploading a file again makes another capture. But for a day after an upload is accepted, any of
+  that archivist's uploads under the same `idempotency-key` header gets 409 `already_done`, and saves
+  nothing. That's so even if it's a different file, or the first has been deleted.

@@ -62,6 +62,13 @@ that page, and can replace its rows.
 
 A list takes `limit`, up to 100, and `after`, which is the last reply's `next`.
 
+**Give each file its own `idempotency-key`,** if you send that header. Files aren't compared, so a
+different one under a used key gets 409 `already_done`, and isn't saved.
+
+**Your captures are private from other archivists, but staff have to be trusted.** A staff token
+can't reach them, but staff can issue a token for any account, the admin's too, and then read or
+delete its captures. That ends the account's last token, but it doesn't end `ADMIN_TOKEN`.
+
 **The usual download changes some rows.** Text that a spreadsheet would run or change gets a `'` in
 front, as in `'=====` and `'007`. One can also go inside a row, after a comma or a semicolon, in case
 the spreadsheet splits cells there: `a;=b` becomes `a;'=b`, and `Oslo -3,-5 snow` becomes

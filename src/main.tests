@@ -59,6 +59,25 @@ test "only staff hand out tokens, and a new token ends the last one" {
   })
 }
 
+test "staff can't reach someone's captures as themselves, but can issue a token that does" {
+  with_server(() => {
+    ann = add_archivist("ann")
+    expect admin().post("/accounts", `{"name":"sam","role":"staff"}`).int_at("id") == 3
+    sam = with_token("sam", admin().post("/accounts/3/token", "").text_at("token"))
+    for (account, client) in [(2, ann), (1, admin())] {
+      capture = "/captures/{upload_and_wait(client, evening())}"
+      expect sam.get(capture).status() == 404 and sam.delete(capture).status() == 404
+
+      as_them = with_token("sam", sam.post("/accounts/{account}/token", "").text_at("token"))
+      expect as_them.get("{capture}/pages.csv").status() == 200
+      expect as_them.delete(capture).status() == 204
+    }
+
+    // So Ann would notice, but the admin wouldn't.
+    expect ann.get("/captures").status() == 401 and admin().get("/captures").status() == 200
+  })
+}
+
 test "an upload is accepted with its name and size" {
   with_server(() => {
     accepted = upload(add_archivist("ann"), [0, 255, 13, 10])
@@ -75,6 +94,37 @@ test "an upload needs one file, with a name that can be saved" {
       == 400
     expect upload(ann, "", "n".repeat(255)).status() == 202
     expect upload(ann, "", "n".repeat(256)).status() == 400
+  })
+}
+
+test "a used key refuses any upload for a day, even of a different file, and saves nothing" {
+  set_time_limit(5m)
+  with_server(() => {
+    ann = add_archivist("ann").with_header("idempotency-key", "monday")
+    expect upload(ann, "first").status() == 202
+    for reply in [upload(ann, "first"), upload(ann, "another", "other.cap")] {
+      expect reply.status() == 409 and reply.text_at("code") == "already_done"
+    }
+
+    expect listed(ann.get("/captures"), "items", ["file_name", "size"]) == ["evening.cap 5"]
+    expect upload(ann.with_header("idempotency-key", "tuesday"), "another").status() == 202
+
+    // Deleting the capture doesn't free its key.
+    expect ann.with_header("idempotency-key", "delete").delete("/captures/1").status() == 204
+    wait(23h)
+    expect upload(ann, "first").text_at("code") == "already_done"
+    wait(2h)
+    expect upload(ann, "first").status() == 202
+  })
+}
+
+test "a key isn't used up by someone else's upload, or by one that was refused" {
+  with_server(() => {
+    ann = add_archivist("ann").with_header("idempotency-key", "monday")
+    bo = add_archivist("bo").with_header("idempotency-key", "monday")
+    expect upload(bo, "first").status() == 202
+    expect upload(ann, "first", "n".repeat(256)).status() == 400
+    expect upload(ann, "first").status() == 202
   })
 }
 
