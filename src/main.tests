@@ -348,6 +348,79 @@ test "the usual download marks a row inside as well as in front, and the exact o
   })
 }
 
+// With so few addresses, generated packets often share them.
+table Number | value: u8 {
+  zero       | 0
+  one        | 1
+  ten        | 10
+  last       | 127
+}
+
+// What CSV, JSON, a spreadsheet or a Postgres array might take for something other than text.
+table Words | text: Str {
+  blank     | ""
+  formula   | "=1;-a,@b"
+  quoted    | `'=a "b", 'c'`
+  escapes   | `\N \. \\ {NULL} %s $1`
+  indented  | "   007"
+}
+
+data Sent { magazine: Number, row: Number, words: Words }
+type Broadcast = List<Sent> where it.size <= 24
+
+// The sheet's lines, found by reading ahead from each header. It calls nothing of the decoder's.
+fn expected_lines(sent: [Sent]) -> List<List<Text>> {
+  var lines = List<List<Text>>(), page = 0
+  for at, header in sent {
+    if header.row != :zero { continue }
+    page += 1
+    later = sent[at + 1..].filter(each => each.magazine == header.magazine)
+    own = [header] + later[..later.find_where(each => each.row == :zero) else later.size]
+    for row in Number.all {
+      last = own.last_where(each => each.row == row) else continue
+      lines.push(["{page}", "{header.magazine.value}", "{row.value}", padded(last.words.text)])
+    }
+  }
+
+  lines
+}
+
+test "whatever is broadcast, each route shows what a plain decoder finds" (sent: Broadcast) {
+  set_time_limit(5m)
+  lines = expected_lines(sent)
+  headers = lines.filter(line => line[2] == "0")
+  with_server(() => {
+    ann = add_archivist("ann")
+    _ = upload_and_wait(ann, evening())
+    id = upload_and_wait(ann, sent.flat_map(each => {
+      packet(each.magazine.value, each.row.value, each.words.text)
+    }))
+
+    capture = "/captures/{id}"
+    expect ann.get(capture).int_at("pages") == headers.size
+
+    expect csv.rows(ann.get("{capture}/pages.csv?exact=true").body, ',')[1..] == lines
+    usual = csv.rows(ann.get("{capture}/pages.csv").body, ',')[1..]
+    expect usual.map(line => line.map(cell => csv.unescape_formula(cell))) == lines
+
+    for magazine in ["", "0", "127"] {
+      expect listed(ann.get("{capture}/pages?magazine={magazine}"), "items", [
+        "number", "magazine", "header",
+      ])
+        == headers
+          .filter(line => magazine == "" or line[1] == magazine)
+          .map(line => "{line[0]} {line[1]} {line[3]}")
+    }
+
+    for header in headers {
+      page = ann.get("{capture}/pages/{header[0]}")
+      expect page.text_at("magazine") == header[1]
+      expect listed(page, "rows", ["number", "text"])
+        == lines.filter(line => line[0] == header[0]).map(line => "{line[2]} {line[3]}")
+    }
+  })
+}
+
 test "deleting a capture deletes its pages, and no others" {
   with_server(() => {
     (ann, bo) = (add_archivist("ann"), add_archivist("bo"))
