@@ -8,7 +8,7 @@ import sql
 import tasks
 import server/access_test { Customer }
 import server/db { Schema }
-import server/scenarios { Reply, TestClient, anonymous, as_user, becomes_true, wait }
+import server/scenarios { Reply, TestClient, anonymous, as_user, becomes_true, move_clock, wait }
 import server/test_db
 import server/two_worlds
 import ./access
@@ -210,6 +210,28 @@ test "whatever fails, a capture is saved once and decoded whole" {
   })
 }
 
+test "a capture whose rows are refused for a month shows none of its pages, and is decoded in the end" {
+  set_time_limit(5m)
+  refuse_rows: Sql = "alter table page_row add constraint refused check (number < 10)"
+  test_db.run(main, database.Migrations.steps, inserts: [refuse_rows], () => {
+    id = upload(admin(), evening()).int_at("id")
+    for _ in 0..30 {
+      wait(2s)
+      move_clock(24h)
+    }
+
+    expect admin().get("/captures/{id}/pages").status() == 409
+    expect count_of("select count(*) from page") == 0
+
+    with db.Pool = db.new_pool(), db.Db = test_db.of_scene() {
+      _ = db.execute(db.unchecked("alter table page_row drop constraint refused"))
+    }
+
+    wait_for_decoding(admin(), id)
+    expect rows_of(admin(), id, 2).size == 3
+  })
+}
+
 // Each item of the list at `path`, as the text of its `fields`.
 fn listed(reply: Reply, path: Str, fields: [Str]) -> List<Text> {
   List.filled_by(reply.int_at("{path}.size"), at => {
@@ -260,8 +282,29 @@ test "pages are listed in the order of their headers, a few at a time or by maga
     expect listed(first, "items", ["number", "magazine", "header"])
       == ["1 1 {padded("NEWS")}", "2 2 {padded("SPORT")}"]
     expect listed(ann.get("{path}?after={first.text_at("next")}"), "items", ["number"]) == ["3"]
-    expect listed(ann.get("{path}?magazine=1"), "items", ["number"]) == ["1", "3"]
+    expect listed(ann.get("{path}?magazine=1"), "items", ["number", "header"])
+      == ["1 {padded("NEWS")}", "3 {padded("WEATHER")}"]
     expect ann.get("{path}?magazine=128").status() == 400
+  })
+}
+
+// Postgres reuses the room that a deletion leaves, so rows needn't be stored as they were saved.
+test "pages and rows come in order, however they're stored" {
+  backward: Sql = """
+    insert into capture (archivist_id, file_name, content) values (1, 'a', '');
+    insert into page (archivist_id, capture_id, number, magazine) values (1, 1, 2, 3), (1, 1, 1, 8);
+    insert into page_row (archivist_id, capture_id, page_number, number, text)
+    values (1, 1, 2, 0, rpad('A', 40)), (1, 1, 1, 1, rpad('B', 40)), (1, 1, 1, 0, rpad('C', 40));
+    update capture
+    set decoded_at = now(), pages = 2, discarded_rows = 0, unreadable_packets = 0, trailing_bytes = 0;
+    analyze page, page_row
+    """
+  test_db.run(main, database.Migrations.steps, inserts: [backward], () => {
+    expect listed(admin().get("/captures/1/pages"), "items", ["number", "magazine", "header"])
+      == ["1 8 {padded("C")}", "2 3 {padded("A")}"]
+    expect rows_of(admin(), 1, 1) == ["0 {padded("C")}", "1 {padded("B")}"]
+    expect csv.rows(admin().get("/captures/1/pages.csv").body, ',')[1..]
+      == [["1", "8", "0", padded("C")], ["1", "8", "1", padded("B")], ["2", "3", "0", padded("A")]]
   })
 }
 
