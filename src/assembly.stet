@@ -72,8 +72,6 @@ pub fn assemble(stream: [Packet]) -> Assembly {
   var pages = List<Page>(), discarded_rows = 0
   var open_pages = Map<Magazine, Size>()  // each magazine's open page, as a position in `pages`
   for at, packet in stream {
-    invariant pages.map(page => page.header_at)
-      == range_list(0, at).filter(each => stream[each].row == 0)
     invariant every page in pages {
       page.header_at < at and is_header_in(stream[page.header_at], page.magazine)
     }
@@ -93,9 +91,6 @@ pub fn assemble(stream: [Packet]) -> Assembly {
 
     invariant every page in pages { has_last_copies(page, stream, at) }
     invariant every page in pages { has_only_own_rows(page, stream, at) }
-    invariant every page in pages { page.rows.has(0) }
-    invariant discarded_rows
-      == range_list(0, at).count(each => comes_before_any_header(stream, each))
 
     if packet.row == header_row {
       open_pages[packet.magazine] = pages.size

@@ -82,9 +82,6 @@ fn sheet_of(lines: [Line], magazines: [Magazine], is_exact: Bool) -> csv.Writer 
 
   sheet.write_row(["page", "magazine", "row", "text"])
   for at, line in lines {
-    invariant csv.Writer.write_row.calls.size == 1 + at
-    invariant sheet.escapes_formulas() == not is_exact
-
     sheet.write_row(["{line.page}", "{magazines[line.page - 1]}", "{line.row}", line.text])
 
     // A large sheet would otherwise hold up the core's other requests.

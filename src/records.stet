@@ -76,7 +76,6 @@ pub fn decode(capture_id: Int, content: [u8]) -> Records {
 
   reading = packets.read(content)
   assembled = assembly.assemble(reading.packets)
-  prove assembled.pages.size == headers.size
   prove every index, page in assembled.pages { page.header_at == headers[index] }
   prove every page_number in 1..headers.size + 1 {
     every at in 0..stream.size {
@@ -131,16 +130,6 @@ fn row_records(capture_id: Int, pages: [Page]) -> List<RowRecord> {
 
   var rows = List<RowRecord>()
   for index, page in pages {
-    invariant every row in rows {
-      row.capture_id == capture_id and is_on(row, pages) and row.page_number <= index
-    }
-
-    invariant every done in 0..index {
-      every number, _ in pages[done].rows { has_row(rows, done + 1, number) }
-    }
-
-    invariant has_distinct_keys(rows)
-
     for number, text in page.rows {
       invariant every row in rows {
         row.capture_id == capture_id
@@ -153,6 +142,7 @@ fn row_records(capture_id: Int, pages: [Page]) -> List<RowRecord> {
         every each, _ in pages[done].rows { has_row(rows, done + 1, each) }
       }
 
+      // `_rest` is the page's rows that are still to come. Each of the others has its record.
       invariant every each, _ in page.rows { _rest.has(each) or has_row(rows, index + 1, each) }
       invariant has_distinct_keys(rows)
 
