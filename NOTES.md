@@ -22,6 +22,8 @@
    pages or showing one takes under a second.
 8. A download has exactly that capture's rows, by page and then by row number, and only its
    archivist can get it.
+9. A decoded capture's saved pages are numbered from 1 with no gaps. Each has a header, and each saved
+   row has a page.
 
 ## Other rules
 - A capture is a run of 42-byte packets, and each byte has odd parity.

@@ -75,7 +75,10 @@ the spreadsheet splits cells there: `a;=b` becomes `a;'=b`, and `Oslo -3,-5 snow
 `Oslo -3,'-5 snow`. Such a row is longer than forty characters.
 
 ## What's proved, and what's tested
-Proved of the decoder, for every capture that it returns from:
+### Proved
+These hold for every call that returns.
+
+Of decoding:
 - The packets are the capture's whole ones whose addresses pass parity, in order, and the rest is
   counted.
 - Each row is forty characters. Each is its own byte's character, or a space if that byte fails its
@@ -83,15 +86,48 @@ Proved of the decoder, for every capture that it returns from:
 - Each header opens one page in its magazine. That page has the last copy of each row sent in that
   magazine until its next header or the end of the capture, and no other rows.
 - The count of discarded rows is the number that came before any header in their magazine.
+- The job turns the bytes that it reads into records of exactly those pages, rows and counts. The
+  pages are numbered from 1, each has a header, and no row is there twice. It hands all of those
+  records to the database and no others, unless the capture has been deleted.
 
-Checked at run time: the database refuses a row that isn't forty characters.
+Of reading:
+- A download hands each row that it read to the CSV writer once, in order, with its page number, its
+  row number and its text. If the database returns the pages as they were saved, the row's magazine
+  is the one that it was sent in. The writer guards against formulas unless `exact` is set.
+- A list has each page that was found, in order, and pairs the nth with the nth header that was read.
+- No route reads pages or rows until it has looked their capture up as the caller's, in the same
+  snapshot, and found it decoded.
 
-Only tested:
-- That the decoder's pages and counts are the ones saved, shown and downloaded. test/largest.py
-  compares them with a second decoder's, on captures of the largest size.
+**The proofs stop at SQL, and at the libraries.** They don't know what a statement returns or
+changes. They trust the job queue to give the decoded records to the step that saves them, and don't
+cover the CSV or JSON that's written from a reply's values.
+
+### Checked by the compiler
+- Every statement on captures, pages or rows is limited to one archivist's, by a condition that the
+  library adds. Staff reach past that only for accounts.
+- Only the decoding job can write pages or rows, though deleting a capture deletes them with it.
+
+### Checked by the database, at run time
+- A row is forty characters.
+- A page or a row belongs to its capture's archivist.
+- A capture is marked as decoded only if its pages are numbered from 1 to its count with no gaps,
+  each has a header, and each row has a page. That isn't checked again if someone later edits the
+  pages or rows by hand.
+
+### Only tested
+- That the statements save and return the right rows and counts, in order, and so that what's shown
+  and downloaded is what was decoded. Tests compare those with a second decoder's, on generated
+  broadcasts and, in test/largest.py, on captures of the largest size.
+- That no reply depends on what's in another archivist's captures. Nor does one depend on whether they
+  have any, **except for the ids,** which count everyone's uploads. How long a reply takes isn't
+  compared.
+- That a token signs in its own account, and that archivists can't delete each other's captures.
 - That a decoded capture downloads within 10 seconds, and is browsed within one, whatever came
   before it. test/earlier_captures.py and test/histories.py try that after uploads, deletions and
-  stale statistics in Postgres. They need `psql`.
+  stale statistics in Postgres. They need `psql`. test/slow_machine.py slows the server down with
+  `valgrind`, and is skipped without it.
 - That a capture that's deleted while it's being read is answered whole or not at all.
-- That an accepted capture is decoded once and whole, through simulated crashes and lost replies.
-- That archivists can't reach each other's captures, and the limits on uploads.
+- That an accepted capture is decoded once and whole, through simulated crashes, lost replies and a
+  month of failed saves.
+- Where the usual download puts a `'`, what a used `idempotency-key` refuses, and the limits on
+  uploads.
