@@ -66,6 +66,8 @@ fn mark_decoded(archivist: Owner, edit tx: Tx, capture_id: Int, counts: Counts) 
 
 fn save(archivist: Owner, edit tx: Tx, job: ToDecode, answer: Records?) {
   // It saves what was decoded, and nothing else.
+  claim never uses db.Db.write except [mark_decoded, Tx.insert_all]
+  claim Tx.insert_all.calls.size <= 2
   claim before mark_decoded(_, _, capture_id, counts) {
     capture_id == job.capture_id and answer is some(decoded) and counts == decoded.counts
   }
