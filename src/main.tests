@@ -232,6 +232,43 @@ test "a capture whose rows are refused for a month shows none of its pages, and 
   })
 }
 
+// Each is a point in a capture's save, as the start of a trigger that runs there.
+const points_in_save: [Sql] = [
+  "create trigger held after update on capture",
+  "create trigger held after insert on page",
+  "create trigger held after insert on page_row",
+  "create constraint trigger held after update on capture initially deferred",  // the commit
+]
+
+// A statement takes none of a scene's time, so this holds the save up with a lock. A database
+// that's always this slow would never finish a save that was begun again.
+test "a save that's slow at any point isn't begun again" {
+  set_time_limit(5m)
+  (point, delay) = (each(points_in_save), each(45s, 25m))
+  hold: Sql = """
+    create sequence visits;
+    create function hold() returns trigger language plpgsql
+    as 'begin perform nextval(''visits''), pg_advisory_xact_lock(1); return null; end';
+    {point} for each row execute function hold()
+    """
+  test_db.run(main, database.Migrations.steps, inserts: [hold], () => {
+    var slow = test_db.of_scene()
+    slow.idle_transaction_timeout = none
+    with db.Pool = db.new_pool(), db.Db = slow {
+      db.transaction_no_retry(tx => {
+        _ = tx.execute_and_count(db.unchecked("select pg_advisory_xact_lock(1)"))
+        expect upload(admin(), packet(1, 0, "NEWS")).status() == 202
+        wait(delay)
+        expect admin().get("/captures/1/pages").status() == 409
+      })
+    }
+
+    wait_for_decoding(admin(), 1)
+    expect rows_of(admin(), 1, 1) == ["0 {padded("NEWS")}"]
+    expect count_of("select last_value from visits") == 1
+  })
+}
+
 // Each item of the list at `path`, as the text of its `fields`.
 fn listed(reply: Reply, path: Str, fields: [Str]) -> List<Text> {
   List.filled_by(reply.int_at("{path}.size"), at => {
