@@ -36,6 +36,8 @@
 - A page has only the rows that were sent for it, in order of their numbers. Gaps aren't filled.
 - Each capture is decoded by itself, so no page carries on into the next. An empty one has no pages.
 - Until a capture is decoded, its pages and its download get 409 `not_decoded`.
+- A try at decoding a capture has 30 minutes, and is then begun again. Deleting a capture while its
+  pages are being saved waits for that, and times out after 30 seconds.
 - Someone else's capture gets 404, even for staff. But staff can issue a token for any account, the
   admin's too, and whoever has an account's token counts as that archivist in rules 6 and 8.
 - An archivist keeps at most 1,000 captures, and an upload past that gets 409 `quota`. A file that's

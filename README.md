@@ -88,7 +88,8 @@ Of decoding:
 - The count of discarded rows is the number that came before any header in their magazine.
 - The job turns the bytes that it reads into records of exactly those pages, rows and counts. The
   pages are numbered from 1, each has a header, and no row is there twice. It hands all of those
-  records to the database and no others, unless the capture has been deleted.
+  records to the database and no others, unless the capture has been deleted or is already decoded.
+  It ends only once that transaction has succeeded.
 
 Of reading:
 - A download hands each row that it read to the CSV writer once, in order, with its page number, its
@@ -99,8 +100,8 @@ Of reading:
   snapshot, and found it decoded.
 
 **The proofs stop at SQL, and at the libraries.** They don't know what a statement returns or
-changes. They trust the job queue to give the decoded records to the step that saves them, and don't
-cover the CSV or JSON that's written from a reply's values.
+changes, and don't cover the CSV or JSON that's written from a reply's values. That an upload saves
+its file's bytes and adds a job for them is only tested.
 
 ### Checked by the compiler
 - Every statement on captures, pages or rows is limited to one archivist's, by a condition that the
@@ -128,6 +129,6 @@ cover the CSV or JSON that's written from a reply's values.
   `valgrind`, and is skipped without it.
 - That a capture that's deleted while it's being read is answered whole or not at all.
 - That an accepted capture is decoded once and whole, through simulated crashes, lost replies and a
-  month of failed saves.
+  month of failed saves, and when the database takes up to 25 minutes to save it.
 - Where the usual download puts a `'`, what a used `idempotency-key` refuses, and the limits on
   uploads.

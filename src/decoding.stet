@@ -1,5 +1,5 @@
-// The background job that decodes a capture. It's added in the upload's transaction, and removed in
-// the one that saves the pages, so a crash can neither lose it nor leave it half done.
+// The background job that decodes a capture. It's added in the upload's transaction, and removed
+// after the one that saves the pages, so a crash can neither lose it nor leave it half done.
 import json { Json }
 import sql
 import tasks
@@ -26,8 +26,31 @@ pub fn schedule(edit tx: Tx, archivist: Owner, capture_id: Int) {
 
 pub fn run() {
   // Any bytes can be decoded, so a failure is never the capture's fault, and is worth another try.
-  options = jobs.Options { give_up: :not_ever, max_concurrent: 2, max_concurrent_per_owner: 1 }
-  Decodings {}.run(:exact, decode, save, options)
+  options = jobs.Options {
+    give_up: :not_ever,
+    try_timeout: 30m,
+    max_concurrent: 2,
+    max_concurrent_per_owner: 1,
+  }
+
+  Decodings {}.run_calls(:exact, decode_and_save, options)
+}
+
+// This has its own transaction, since the one that `Queue.run` gives a save ends after 30 seconds,
+// which a slow database may never meet.
+fn decode_and_save(archivist: Owner, job: jobs.Job<ToDecode>) {
+  // What's saved is what was decoded for this job.
+  claim before decode(_, given) { given.value == job.value }
+  claim before save(_, _, given, answer) {
+    given == job.value and last decode returned decoded and answer == decoded
+  }
+
+  // The job ends only once that has been committed.
+  claim if succeeds { save returned _ and db.transaction returned _ }
+  claim never uses db.Db.write except [save, db.transaction]
+
+  answer = decode(archivist, job)
+  db.transaction(tx => save(archivist, edit tx, job.value, answer))
 }
 
 // Returns none if the capture has been deleted.
@@ -50,7 +73,7 @@ fn decode(archivist: Owner, job: jobs.Job<ToDecode>) -> Records? {
   records.decode(capture_id, try content_of(archivist, capture_id))
 }
 
-// Returns false if the capture has been deleted.
+// Returns false if the capture has been deleted, or an earlier try saved it and was then cut short.
 fn mark_decoded(archivist: Owner, edit tx: Tx, capture_id: Int, counts: Counts) -> Bool {
   updated = tx.execute_and_count("""
     update {access.captures(archivist)}
@@ -59,7 +82,7 @@ fn mark_decoded(archivist: Owner, edit tx: Tx, capture_id: Int, counts: Counts) 
       discarded_rows = {counts.discarded_rows},
       unreadable_packets = {counts.unreadable_packets},
       trailing_bytes = {counts.trailing_bytes}
-    where id = {capture_id}
+    where id = {capture_id} and decoded_at is null
     """)
   updated > 0
 }
@@ -80,7 +103,7 @@ fn save(archivist: Owner, edit tx: Tx, job: ToDecode, answer: Records?) {
     mark_decoded returned true and answer is some(decoded) and items == decoded.rows
   }
 
-  // It saves all of that, unless the capture has been deleted.
+  // It saves all of that, unless the capture has been deleted or is already saved.
   claim if succeeds and answer is not none {
     mark_decoded returned false
       or (Tx.insert_all<Pages, sql.OneOwner, PageRecord> returned _

@@ -232,6 +232,26 @@ test "a capture whose rows are refused for a month shows none of its pages, and 
   })
 }
 
+test "a job that's run again after its pages were saved changes nothing, and ends" {
+  set_time_limit(5m)
+  keep_job: Sql = """
+    create function refuse() returns trigger language plpgsql as 'begin raise ''kept''; end';
+    create trigger kept before delete on st_call for each row execute function refuse()
+    """
+  test_db.run(main, database.Migrations.steps, inserts: [keep_job], () => {
+    capture = "/captures/{upload_and_wait(admin(), evening())}"
+    saved = [capture, "{capture}/pages.csv"].map(path => copy admin().get(path).body)
+    expect becomes_true(10m, () => count_of("select tries from st_jobs") >= 2)
+
+    with db.Pool = db.new_pool(), db.Db = test_db.of_scene() {
+      _ = db.execute(db.unchecked("drop trigger kept on st_call"))
+    }
+
+    expect becomes_true(1h, () => count_of("select count(*) from st_jobs") == 0)
+    expect [capture, "{capture}/pages.csv"].map(path => copy admin().get(path).body) == saved
+  })
+}
+
 // Each is a point in a capture's save, as the start of a trigger that runs there.
 const points_in_save: [Sql] = [
   "create trigger held after update on capture",
