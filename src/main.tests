@@ -252,6 +252,21 @@ test "a job that's run again after its pages were saved changes nothing, and end
   })
 }
 
+// Runs `f` while the test has `lock`. A statement takes none of a scene's time, so making it wait
+// for a lock is the way to slow it down.
+fn while_holding(lock: Sql, f: fn()) {
+  var holder = test_db.of_scene()
+  holder.idle_transaction_timeout = none
+  with db.Pool = db.new_pool(), db.Db = holder {
+    db.transaction_no_retry(tx => {
+      _ = tx.execute_and_count(db.unchecked(lock))
+      f()
+    }) catch e {
+      panic("{e}")
+    }
+  }
+}
+
 // Each is a point in a capture's save, as the start of a trigger that runs there.
 const points_in_save: [Sql] = [
   "create trigger held after update on capture",
@@ -260,8 +275,7 @@ const points_in_save: [Sql] = [
   "create constraint trigger held after update on capture initially deferred",  // the commit
 ]
 
-// A statement takes none of a scene's time, so this holds the save up with a lock. A database
-// that's always this slow would never finish a save that was begun again.
+// A database that's always this slow would never finish a save that was begun again.
 test "a save that's slow at any point isn't begun again" {
   set_time_limit(5m)
   (point, delay) = (each(points_in_save), each(45s, 25m))
@@ -272,16 +286,11 @@ test "a save that's slow at any point isn't begun again" {
     {point} for each row execute function hold()
     """
   test_db.run(main, database.Migrations.steps, inserts: [hold], () => {
-    var slow = test_db.of_scene()
-    slow.idle_transaction_timeout = none
-    with db.Pool = db.new_pool(), db.Db = slow {
-      db.transaction_no_retry(tx => {
-        _ = tx.execute_and_count(db.unchecked("select pg_advisory_xact_lock(1)"))
-        expect upload(admin(), packet(1, 0, "NEWS")).status() == 202
-        wait(delay)
-        expect admin().get("/captures/1/pages").status() == 409
-      })
-    }
+    while_holding("select pg_advisory_xact_lock(1)", () => {
+      expect upload(admin(), packet(1, 0, "NEWS")).status() == 202
+      wait(delay)
+      expect admin().get("/captures/1/pages").status() == 409
+    })
 
     wait_for_decoding(admin(), 1)
     expect rows_of(admin(), 1, 1) == ["0 {padded("NEWS")}"]
@@ -561,6 +570,34 @@ test "a capture that's deleted while it's being read is answered whole or not at
       expect deletion.status() == 204
       expect reply.status() == 404 or reply.body == whole.body
     })
+  })
+}
+
+fn expect_within_a_second(status: Int, call: fn() -> Reply) {
+  began = Clock.monotonic()
+  expect call().status() == status
+  expect Clock.monotonic() - began < 1s
+}
+
+test "deletions that wait for a capture to be saved don't hold up another archivist's pages" {
+  set_time_limit(5m)
+  with_server(() => {
+    (ann, bo) = (add_archivist("ann"), add_archivist("bo"))
+    (anns, bos) = (upload_and_wait(ann, evening()), upload_and_wait(bo, evening()))
+    _ = tasks.all(
+      // The job has this lock for the 7 seconds that it takes to save the largest capture.
+      () => while_holding("select from capture where id = 1 for no key update", () => wait(7s)),
+      () => {
+        wait(1s)
+        statuses = tasks.map_index(20, _ => ann.delete("/captures/{anns}").status())
+        expect statuses.count(status => status == 204) == 1
+        expect statuses.count(status => status == 404) == 19
+      },
+      () => {
+        wait(2s)
+        expect_within_a_second(200, () => bo.get("/captures/{bos}/pages/1"))
+      },
+    )
   })
 }
 
