@@ -601,6 +601,44 @@ test "deletions that wait for a capture to be saved don't hold up another archiv
   })
 }
 
+// The routes that are slow for a large capture, which are those that reach its pages. Each has the
+// statuses that it may give while that capture is being deleted.
+table Slow | method: Str | path: Str               | statuses: [Int] {
+  listing  | "GET"       | "/captures/1/pages"     | [200, 404]
+  page     | "GET"       | "/captures/1/pages/1"   | [200, 404]
+  download | "GET"       | "/captures/1/pages.csv" | [200, 404]
+  deletion | "DELETE"    | "/captures/1"           | [204, 404]
+}
+
+test "however many of an archivist's requests are slow, others are served, and then so are they" {
+  set_time_limit(5m)
+  routes = Slow.all.filter(_ => each(true, false))
+  with_server(() => {
+    (ann, bo) = (add_archivist("ann"), add_archivist("bo"))
+    expect [ann, bo].map(client => upload_and_wait(client, evening())) == [1, 2]
+    _ = tasks.all(
+      () => while_holding("lock table page, page_row", () => wait(7s)),
+      () => {
+        wait(1s)
+        tasks.map_index(routes.size * 20, at => {
+          route = routes[at % routes.size]
+          expect route.statuses.has(ann.call(route.method, route.path, "").status())
+        })
+      },
+      () => {
+        wait(2s)
+        expect_within_a_second(200, () => bo.get("/captures"))
+        expect_within_a_second(200, () => bo.get("/captures/2"))
+        expect_within_a_second(202, () => upload(bo, evening()))
+        expect_within_a_second(201, () => admin().post("/accounts/3/token", ""))
+
+        // Nor is she kept from her own quick routes.
+        expect_within_a_second(200, () => ann.get("/captures/1"))
+      },
+    )
+  })
+}
+
 test "uploads at once can't pass the quota, and a deletion makes room" {
   all_but_one: Sql = """
     insert into capture (archivist_id, file_name, content)
