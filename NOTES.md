@@ -24,6 +24,7 @@
    archivist can get it.
 9. A decoded capture's saved pages are numbered from 1 with no gaps. Each has a header, and each saved
    row has a page.
+10. Another archivist's slow requests don't hold up mine.
 
 ## Other rules
 - A capture is a run of 42-byte packets, and each byte has odd parity.
@@ -40,6 +41,8 @@
   pages are being saved waits for that, and times out after 30 seconds.
 - Someone else's capture gets 404, even for staff. But staff can issue a token for any account, the
   admin's too, and whoever has an account's token counts as that archivist in rules 6 and 8.
+- A request that had arrived when its token was replaced may still be carried out, in the 30 seconds
+  that it has.
 - An archivist keeps at most 1,000 captures, and an upload past that gets 409 `quota`. A file that's
   too large gets 413, and one whose name is over 255 characters gets 400.
 - Uploading a file again makes another capture. But for a day after an upload is accepted, any of

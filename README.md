@@ -62,6 +62,9 @@ that page, and can replace its rows.
 
 A list takes `limit`, up to 100, and `after`, which is the last reply's `next`.
 
+**Your requests to each `/captures` route run three at a time,** on each copy of the server, and the
+rest wait. After 20 seconds of that, an upload goes ahead anyway, and any other gets 503 `busy`.
+
 **Give each file its own `idempotency-key`,** if you send that header. Files aren't compared, so a
 different one under a used key gets 409 `already_done`, and isn't saved.
 
@@ -127,6 +130,8 @@ its file's bytes and adds a job for them is only tested.
   before it. test/earlier_captures.py and test/histories.py try that after uploads, deletions and
   stale statistics in Postgres. They need `psql`. test/slow_machine.py slows the server down with
   `valgrind`, and is skipped without it.
+- That one archivist's slow requests don't hold up another's. Several archivists together can still
+  fill the database's connections, and so can one whose uploads take over 20 seconds to get a turn.
 - That a capture that's deleted while it's being read is answered whole or not at all.
 - That an accepted capture is decoded once and whole, through simulated crashes, lost replies and a
   month of failed saves, and when the database takes up to 25 minutes to save it.

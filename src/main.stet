@@ -18,6 +18,7 @@ import ./database
 import ./decoding
 import ./downloads
 import ./pages
+import ./turns
 
 // These cover every route and job, including those that are added later.
 
@@ -75,6 +76,7 @@ fn main() {
         request => access.sign_in(request, admin_token),
         http.json_errors,
         add_routes,
+        order: turns.TakeTurns {},
       )
     }
   })

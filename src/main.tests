@@ -639,6 +639,53 @@ test "however many of an archivist's requests are slow, others are served, and t
   })
 }
 
+test "uploads that wait for each other don't hold up another archivist's pages" {
+  set_time_limit(5m)
+  with_server(() => {
+    (ann, bo) = (add_archivist("ann"), add_archivist("bo"))
+    bos = upload_and_wait(bo, evening())
+    _ = tasks.all(
+      // An upload can't be saved while its account is locked, so it's as slow as a large one.
+      () => while_holding("select from account where id = 2 for update", () => wait(7s)),
+      () => {
+        wait(1s)
+        tasks.map_index(20, _ => expect upload(ann, "").status() == 202)
+      },
+      () => {
+        wait(2s)
+        expect_within_a_second(200, () => bo.get("/captures/{bos}/pages/1"))
+      },
+    )
+  })
+}
+
+test "uploads over a slow link aren't refused for want of a turn" {
+  set_time_limit(5m)
+  with_server(() => {
+    ann = add_archivist("ann").with_slow_body(2m).with_timeout(1h)
+    content = List.filled(100_000, u8(0))
+    expect tasks.map_index(7, _ => upload(ann, content).status()) == List.filled(7, 202)
+  })
+}
+
+test "a download gives up after 20 seconds of waiting for its turn" {
+  set_time_limit(5m)
+  (stuck_for, last) = each((19s, 200), (23s, 503))
+  with_server(() => {
+    ann = add_archivist("ann")
+    sheet = "/captures/{upload_and_wait(ann, evening())}/pages.csv"
+    (_, statuses) = tasks.all(
+      () => while_holding("lock table page", () => wait(stuck_for)),
+      () => {
+        wait(1s)
+        tasks.map_index(4, _ => ann.get(sheet).status())
+      },
+    )
+
+    expect statuses.sorted() == [200, 200, 200, last]
+  })
+}
+
 test "uploads at once can't pass the quota, and a deletion makes room" {
   all_but_one: Sql = """
     insert into capture (archivist_id, file_name, content)
