@@ -6,6 +6,10 @@
   now, since random ones would change what clients see, and the order of a list goes by them.
 - Should a different file under a used `idempotency-key` get an error of its own? It gets
   `already_done`, which a client may take to mean that this file was saved.
+- Should staff be able to list and disable accounts? Whoever has had a staff token can keep access by
+  adding another staff account, and no route shows that it's there.
+- Should an archivist's quota count bytes? It counts captures, and the largest takes about 57 MB with
+  its pages, so one archivist can store about 57 GB.
 
 ## Rules that must always hold
 1. A page closes only at the next header in its own magazine, or at the end of the capture. A header

@@ -71,6 +71,8 @@ different one under a used key gets 409 `already_done`, and isn't saved.
 **Your captures are private from other archivists, but staff have to be trusted.** A staff token
 can't reach them, but staff can issue a token for any account, the admin's too, and then read or
 delete its captures. That ends the account's last token, but it doesn't end `ADMIN_TOKEN`.
+Nor does changing `ADMIN_TOKEN` end a token that was issued for the admin's account. To do that, call
+`POST /accounts/1/token`.
 
 **The usual download changes some rows.** Text that a spreadsheet would run or change gets a `'` in
 front, as in `'=====` and `'007`. One can also go inside a row, after a comma or a semicolon, in case
@@ -104,7 +106,8 @@ Of reading:
 
 **The proofs stop at SQL, and at the libraries.** They don't know what a statement returns or
 changes, and don't cover the CSV or JSON that's written from a reply's values. That an upload saves
-its file's bytes and adds a job for them is only tested.
+its file's bytes and adds a job for them is only tested. So is that a list looks for the right pages,
+and that a download sends what the CSV writer was handed and nothing more.
 
 ### Checked by the compiler
 - Every statement on captures, pages or rows is limited to one archivist's, by a condition that the
