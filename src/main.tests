@@ -97,14 +97,31 @@ test "an upload needs one file, with a name that can be saved" {
   })
 }
 
+// Its status, and its code if it's a conflict.
+fn outcome(reply: Reply) -> Text {
+  if reply.status() == 409 { "409 {reply.text_at("code")}" } else { "{reply.status()}" }
+}
+
+// Each form that `upload` sends has a boundary of its own.
+test "under a used key, only the same bytes with the same name are already done" {
+  with_server(() => {
+    ann = add_archivist("ann").with_header("idempotency-key", "monday")
+    expect outcome(upload(ann, "first", "mon.cap")) == "202"
+    expect outcome(upload(ann, "first", "mon.cap")) == "409 already_done"
+    expect outcome(upload(ann, "firsu", "mon.cap")) == "409 key_reused"
+    expect outcome(upload(ann, "first", "tue.cap")) == "409 key_reused"
+    expect outcome(upload(ann, "first", "mon.cap")) == "409 already_done"
+    expect listed(ann.get("/captures"), "items", ["file_name", "size"]) == ["mon.cap 5"]
+  })
+}
+
 test "a used key refuses any upload for a day, even of a different file, and saves nothing" {
   set_time_limit(5m)
   with_server(() => {
     ann = add_archivist("ann").with_header("idempotency-key", "monday")
     expect upload(ann, "first").status() == 202
-    for reply in [upload(ann, "first"), upload(ann, "another", "other.cap")] {
-      expect reply.status() == 409 and reply.text_at("code") == "already_done"
-    }
+    expect outcome(upload(ann, "first")) == "409 already_done"
+    expect outcome(upload(ann, "another", "other.cap")) == "409 key_reused"
 
     expect listed(ann.get("/captures"), "items", ["file_name", "size"]) == ["evening.cap 5"]
     expect upload(ann.with_header("idempotency-key", "tuesday"), "another").status() == 202
