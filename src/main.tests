@@ -4,6 +4,7 @@ import error
 import json
 import keys { FakeKeys }
 import multipart
+import random
 import sql
 import tasks
 import server/access_test { Customer }
@@ -142,6 +143,133 @@ test "a key isn't used up by someone else's upload, or by one that was refused" 
     expect upload(bo, "first").status() == 202
     expect upload(ann, "first", "n".repeat(256)).status() == 400
     expect upload(ann, "first").status() == 202
+  })
+}
+
+// Files that are easy to take for each other.
+table File   | file_name: Str | content: Str {
+  first      | "mon.cap"      | "first"
+  other_byte | "mon.cap"      | "firsu"
+  other_name | "Mon.cap"      | "first"
+  shifted    | "mon.capf"     | "irst"
+  empty      | "mon.cap"      | ""
+}
+
+type KeyHeader = absent | monday | tuesday
+
+fn with_key(client: TestClient, key: KeyHeader) -> TestClient {
+  client.with_header("idempotency-key", if key is :absent { "" } else { key.name })
+}
+
+type KeyUse = sent(File) | deleted(Int)
+data Kept { id: Int, file: File }
+
+// What one archivist has, by the rules in NOTES.md.
+data KeyModel {
+  used: Map<KeyHeader, (KeyUse, Duration)> = Map(),  // with the time since each was used
+  kept: List<Kept> = [],
+  latest_id: Int = 0,
+}
+
+// Returns the outcome of a request that its key stops, or none if it goes ahead.
+fn KeyModel.stopped(self, key: KeyHeader, wanted: KeyUse) -> Text? {
+  (earlier, age) = try @used.get(key)
+  if key is :absent or age > 24h { return none }
+  if earlier != wanted { return "409 key_reused" }
+  if wanted is :sent(_) { "409 already_done" } else { "204" }
+}
+
+fn KeyModel.send(edit self, client: TestClient, key: KeyHeader, file: File) {
+  reply = upload(with_key(client, key), file.content, file.file_name)
+  expect outcome(reply) == (@stopped(key, :sent(file)) else "202")
+  if reply.status() != 202 { return }
+  @used[key] = (:sent(file), 0s)
+  @latest_id = reply.int_at("id")
+  @kept.push(Kept { id: @latest_id, file })
+}
+
+// Deletes their latest capture, whether or not it's still there.
+fn KeyModel.delete(edit self, client: TestClient, key: KeyHeader) {
+  id = @latest_id
+  reply = with_key(client, key).delete("/captures/{id}")
+  if @stopped(key, :deleted(id)) is some(stopped) {
+    expect outcome(reply) == stopped
+  } else if @kept.any(capture => capture.id == id) {
+    expect outcome(reply) == "204"
+    @used[key] = (:deleted(id), 0s)
+    @kept.retain(capture => capture.id != id)
+  } else {
+    expect outcome(reply) == "404"
+  }
+}
+
+// A generated list of steps is usually too short to use a key twice, so this draws long ones.
+test "whatever keys were used for, an upload is done only if that file was saved" {
+  set_time_limit(5m)
+  var rng = random.new(each(1, 2, 3))
+  with_server(() => {
+    clients = [add_archivist("ann"), add_archivist("bo")]
+    var models = [KeyModel {}, KeyModel {}]
+    for _ in 0..120 {
+      (who, key) = (rng.below(2), KeyHeader.all[rng.below(KeyHeader.all.size)])
+      match rng.below(10) {
+        0 => {
+          move_clock(13h)
+          for edit model in models {
+            for _, edit use in model.used { use.1 += 13h }
+          }
+        }
+        1..=2 => models[who].delete(clients[who], key)
+        else => models[who].send(clients[who], key, File.all[rng.below(File.all.size)])
+      }
+    }
+
+    for who, model in models {
+      expect model.kept.map(kept => "{who + 2} {kept.id} {kept.file.file_name} {kept.file.content}")
+        == saved_captures().filter(line => line.starts_with("{who + 2} "))
+    }
+  })
+}
+
+// Each one's archivist, id, name and content.
+fn saved_captures() -> List<Text> {
+  test_db.rows("""
+    select concat_ws(' ', archivist_id, id, file_name, encode(content, 'escape'))
+    from capture order by id
+    """)
+    .filter_map(row => copy row[0])
+}
+
+test "of two files that are each sent twice at once under one key, one is saved" {
+  set_time_limit(5m)
+  with_server(() => {
+    (ann, bo) = (with_key(add_archivist("ann"), :monday), with_key(add_archivist("bo"), :monday))
+    files = ["a", "a", "bb", "bb"]
+    simulate(only: [], () => {
+      outcomes = tasks.map(files, file => outcome(upload(ann, file)))
+      expect outcomes.sorted() == ["202", "409 already_done", "409 key_reused", "409 key_reused"]
+
+      saved = files[outcomes.find("202") else panic("one was accepted")]
+      expect files[outcomes.find("409 already_done") else panic("one was a retry")] == saved
+      expect listed(ann.get("/captures"), "items", ["size"]) == ["{saved.size}"]
+    })
+
+    expect outcome(upload(bo, "ccc")) == "202"
+  })
+}
+
+test "whatever fails, a key stands for the one file that was saved under it" {
+  set_time_limit(5m)
+  with_server(() => {
+    ann = with_key(add_archivist("ann"), :monday)
+    form = multipart.encode([:file("capture", "evening.cap", "", "a")])
+    simulate(() => { _ = send_form(ann, form) })
+
+    // The first may have been saved, and if it wasn't, this is.
+    other = outcome(upload(ann, "bb"))
+    (size, again) = (count_of("select size from capture"), outcome(upload(ann, "a")))
+    expect (size, other, again) is (1, "409 key_reused", "409 already_done")
+      | (2, "202", "409 key_reused")
   })
 }
 
