@@ -4,8 +4,6 @@
 - Should a capture's id be random? Ids count up across all archivists, so from the gaps in mine I can
   tell how many uploads others made in between, though not whose or what. They stay as they are for
   now, since random ones would change what clients see, and the order of a list goes by them.
-- Should a different file under a used `idempotency-key` get an error of its own? It gets
-  `already_done`, which a client may take to mean that this file was saved.
 - Should staff be able to list and disable accounts? Whoever has had a staff token can keep access by
   adding another staff account, and no route shows that it's there.
 - Should an archivist's quota count bytes? It counts captures, and the largest takes about 57 MB with
@@ -29,6 +27,7 @@
 9. A decoded capture's saved pages are numbered from 1 with no gaps. Each has a header, and each saved
    row has a page.
 10. Another archivist's slow requests don't hold up mine.
+11. An upload gets `already_done` only if that very file was saved for me under that key.
 
 ## Other rules
 - A capture is a run of 42-byte packets, and each byte has odd parity.
@@ -49,6 +48,12 @@
   that it has.
 - An archivist keeps at most 1,000 captures, and an upload past that gets 409 `quota`. A file that's
   too large gets 413, and one whose name is over 255 characters gets 400.
-- Uploading a file again makes another capture. But for a day after an upload is accepted, any of
-  that archivist's uploads under the same `idempotency-key` header gets 409 `already_done`, and saves
-  nothing. That's so even if it's a different file, or the first has been deleted.
+- Uploading a file again makes another capture, unless it's under a key that's in use. Each archivist
+  has their own keys, and an upload that's refused doesn't use one up. Of uploads that are sent at
+  once under one key, only one is saved.
+- A key that's shared between an upload and a deletion gets the later one 409 `key_reused`. So does
+  any upload under a key that an older build accepted without recording its file.
+- A form that can't be read, or hasn't just one file in `capture`, gets 400 whatever its key. The
+  limits on a file's name and size, and the quota, come after the key.
+- A hash of a file that was sent under a key is kept, even if the capture is deleted, until that
+  archivist's first upload under a key that's over two days later.

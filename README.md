@@ -65,8 +65,10 @@ A list takes `limit`, up to 100, and `after`, which is the last reply's `next`.
 **Your requests to each `/captures` route run three at a time,** on each copy of the server, and the
 rest wait. After 20 seconds of that, an upload goes ahead anyway, and any other gets 503 `busy`.
 
-**Give each file its own `idempotency-key`,** if you send that header. Files aren't compared, so a
-different one under a used key gets 409 `already_done`, and isn't saved.
+**An upload with an `idempotency-key` header is safe to retry.** For a day after it's accepted, the key
+stands for that file, and nothing more is saved under it. The same bytes with the same file name get
+409 `already_done`, even if you've since deleted the capture. Any other file gets 409 `key_reused`,
+so send that again under a key of its own.
 
 **Your captures are private from other archivists, but staff have to be trusted.** A staff token
 can't reach them, but staff can issue a token for any account, the admin's too, and then read or
@@ -104,14 +106,20 @@ Of reading:
 - No route reads pages or rows until it has looked their capture up as the caller's, in the same
   snapshot, and found it decoded.
 
+Of an upload under a key:
+- It's saved only after the key was reserved, and it's accepted only once the key has been used up
+  with a hash of that file's name and bytes.
+- The server's own `already_done` is sent only if the hash that it read for the key is this file's.
+  That the hash is written and read under the right key is only tested.
+
 **The proofs stop at SQL, and at the libraries.** They don't know what a statement returns or
 changes, and don't cover the CSV or JSON that's written from a reply's values. That an upload saves
 its file's bytes and adds a job for them is only tested. So is that a list looks for the right pages,
 and that a download sends what the CSV writer was handed and nothing more.
 
 ### Checked by the compiler
-- Every statement on captures, pages or rows is limited to one archivist's, by a condition that the
-  library adds. Staff reach past that only for accounts.
+- Every statement on captures, pages, rows or keys' files is limited to one archivist's, by a condition
+  that the library adds. Staff reach past that only for accounts.
 - Only the decoding job can write pages or rows, though deleting a capture deletes them with it.
 
 ### Checked by the database, at run time
@@ -138,5 +146,6 @@ and that a download sends what the CSV writer was handed and nothing more.
 - That a capture that's deleted while it's being read is answered whole or not at all.
 - That an accepted capture is decoded once and whole, through simulated crashes, lost replies and a
   month of failed saves, and when the database takes up to 25 minutes to save it.
-- Where the usual download puts a `'`, what a used `idempotency-key` refuses, and the limits on
-  uploads.
+- That a key stands for one file for a day, through races, crashes and deletions. A test compares long
+  runs of uploads and deletions with a model.
+- Where the usual download puts a `'`, and the limits on uploads.

@@ -72,11 +72,22 @@ PageRows is tables.OfMember {
   member_column = "archivist_id"
 }
 
+pub type UploadKeys {}
+
+UploadKeys is tables.OfMember {
+  name = "upload_key"
+  member_column = "archivist_id"
+}
+
 pub fn accounts_for_staff(staff: Staff<Text>) -> sql.Writable<Accounts, sql.Everyone> {
   Accounts.whole().for_staff(staff)
 }
 
 pub fn captures(archivist: auth.Owner) -> sql.Writable<Captures> { Captures.writable(archivist) }
+
+pub fn upload_keys(archivist: auth.Owner) -> sql.Writable<UploadKeys> {
+  UploadKeys.writable(archivist)
+}
 
 // A capture's pages and rows, or none if it's someone else's.
 //

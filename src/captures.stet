@@ -1,16 +1,17 @@
 // An archivist's captures: the files that they upload, and how far each has been decoded.
 import error
 import json { Json }
-import multipart
+import multipart { UploadedFile }
 import sql { Row }
 import server/db { Tx }
-import server/http { Accepted, SignedIn }
+import server/http { Accepted, Reply, SignedIn }
 import server/owned
 import server/row
 import server/row_ids { Id }
 import server/verbs { Verbs }
 import ./access { Captures }
 import ./decoding
+import ./upload_keys { UploadKey }
 
 const max_captures = 1_000  // for each archivist
 const max_capture_bytes = 10_000_000
@@ -18,9 +19,16 @@ const max_form_overhead = 65_536  // for the form's boundaries and headers
 
 type FileName = Text where it.char_count() <= 255
 
+data UploadInputs { form: multipart.Form }
+
+// This isn't a `change`, which would tell any upload under a used key that it's already done.
+const upload_route =
+  http.plan<http.Writes, Text, SignedIn<Text>>("POST /captures", [], http.taken_by<UploadInputs>)
+
 pub fn add_routes(edit router: http.Router<Text>) {
-  uploads = http.Options { max_body: max_capture_bytes + max_form_overhead }
-  router.with(uploads, group => group.change("POST /captures", upload))
+  // On a slow machine, reading and hashing the largest file passes the usual limit of 250 ms.
+  uploads = http.Options { max_body: max_capture_bytes + max_form_overhead, cpu: 10s }
+  router.with(uploads, group => group.writes(upload_route, upload))
   router.read("GET /captures", list)
   router.query("GET /captures/:id", show)
   router.change("DELETE /captures/:id", delete)
@@ -81,8 +89,37 @@ fn check_quota(caller: SignedIn<Text>, edit tx: Tx) {
   }
 }
 
-fn upload(caller: SignedIn<Text>, edit tx: Tx, form: multipart.Form) -> Accepted<Capture> {
+fn upload(call: http.Call<SignedIn<Text>>) -> http.Response {
+  form = call.inputs<UploadInputs>().form
   file = form.file("capture") else fail error.bad_request("Send a file in the field `capture`.")
+  key = upload_keys.sent_with(call, file)
+  db.transaction(tx => save_once(call.by, edit tx, file, key).respond())
+}
+
+fn save_once(
+  caller: SignedIn<Text>,
+  edit tx: Tx,
+  file: UploadedFile,
+  key: UploadKey?,
+) -> Accepted<Capture> {
+  proved require key is none or key?.file_hash == upload_keys.hash_of(file)
+
+  // A file is saved only under a key that's free, and a key is used up only by saving its file.
+  claim before save(_, _, _) { key is none or UploadKey.reserve returned _ }
+  claim before UploadKey.use_up(used, _) {
+    any save(_, _, saved) returned _ { used.file_hash == upload_keys.hash_of(saved) }
+  }
+
+  claim if succeeds and key is not none { UploadKey.use_up returned _ }
+
+  sent = key else return save(caller, edit tx, file)
+  sent.reserve(edit tx)
+  accepted = save(caller, edit tx, file)
+  sent.use_up(edit tx)
+  accepted
+}
+
+fn save(caller: SignedIn<Text>, edit tx: Tx, file: UploadedFile) -> Accepted<Capture> {
   file_name = FileName.of(copy file.header.client_file_name)
     else fail error.bad_request("The file's name is over 255 characters.")
   if file.content.size > max_capture_bytes { fail error.new(413, code: "too_large") }

@@ -140,5 +140,18 @@ pub Migrations is db.Schema {
         """,
     ),
     db.step("check_saved_captures", "update capture set pages = pages where pages is not null"),
+
+    // It doesn't refer to a capture, since a key outlasts its capture's deletion.
+    db.step(
+      "create_upload_key",
+      """
+        create table upload_key (
+          archivist_id bigint not null references account,
+          key_hash bytea not null,
+          file_hash bytea not null,
+          used_at timestamptz not null default now(),
+          primary key (archivist_id, key_hash))
+        """,
+    ),
   ]
 }

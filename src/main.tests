@@ -146,6 +146,66 @@ test "a key isn't used up by someone else's upload, or by one that was refused" 
   })
 }
 
+test "a key tells the largest files apart by their last byte, even after a deletion" {
+  set_time_limit(5m)
+  first = List.filled(10_000_000, u8(0))
+  second = concat([first[1..], [1]])
+  with_server(() => {
+    ann = add_archivist("ann")
+    keyed = ann.with_header("idempotency-key", "big")
+    expect outcome(upload(keyed, first)) == "202"
+    expect outcome(upload(keyed, second)) == "409 key_reused"
+
+    expect ann.delete("/captures/1").status() == 204
+    expect outcome(upload(keyed, first)) == "409 already_done"
+    expect outcome(upload(keyed, second)) == "409 key_reused"
+
+    move_clock(25h)
+    expect outcome(upload(keyed, second)) == "202"
+  })
+}
+
+test "an upload's key is judged after its form is read, and before the limits" {
+  all_but_one: Sql = """
+    insert into capture (archivist_id, file_name, content)
+    select 1, 'a', '' from generate_series(1, 999)
+    """
+  test_db.run(main, database.Migrations.steps, inserts: [all_but_one], () => {
+    expect upload(admin().with_header("idempotency-key", " "), "").text_at("code") == "odd_key"
+
+    keyed = with_key(admin(), :monday)
+    expect outcome(upload(keyed, "first")) == "202"
+    expect upload(keyed, "first").header("x-key-conflict") == "already_done"
+    expect upload(keyed, "first", "n".repeat(256)).header("x-key-conflict") == "key_reused"
+    expect outcome(post_form(keyed, [:field("capture", "first")])) == "400"
+    expect outcome(upload(with_key(admin(), :tuesday), "first")) == "409 quota"
+  })
+}
+
+test "a key that was used before files were recorded calls no file done" {
+  with_server(() => {
+    ann = with_key(add_archivist("ann"), :monday)
+    expect outcome(upload(ann, "first")) == "202"
+    with db.Pool = db.new_pool(), db.Db = test_db.of_scene() {
+      _ = db.execute(db.unchecked("delete from upload_key"))
+    }
+
+    expect ["first", "other"].all(content => outcome(upload(ann, content)) == "409 key_reused")
+  })
+}
+
+test "the records of old keys don't pile up" {
+  with_server(() => {
+    ann = add_archivist("ann")
+    for day in 0..5 {
+      expect outcome(upload(ann.with_header("idempotency-key", "day {day}"), "")) == "202"
+      move_clock(25h)
+    }
+
+    expect count_of("select count(*) from upload_key") == 2
+  })
+}
+
 // Files that are easy to take for each other.
 table File   | file_name: Str | content: Str {
   first      | "mon.cap"      | "first"

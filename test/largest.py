@@ -65,6 +65,18 @@ def check_while_uploading(content):
     body_of(call(token, "GET", f"{unwanted}/pages"), 404)
 
 
+def check_key(content):
+    """Two files that differ in their last byte are each sent twice, at once and under one key."""
+    token, files = add_archivist("keyed"), [content, content[:-1] + b"?"] * 2
+    with ThreadPoolExecutor(len(files)) as pool:
+        replies = list(pool.map(lambda file: upload(token, file, key="big"), files))
+
+    codes = [json.loads(body).get("code", status) for status, body in replies]
+    by_file = [set(codes[0::2]), set(codes[1::2])]
+    assert sorted(by_file, key=len) == [{"key_reused"}, {202, "already_done"}], codes
+    assert len(json.loads(body_of(call(token, "GET", "/captures")))["items"]) == 1
+
+
 def main():
     captures = {
         "only headers": filled(lambda at: bytes([at % 128, 0]) + b"%40d" % at),
@@ -76,6 +88,7 @@ def main():
         with ThreadPoolExecutor() as pool:
             list(pool.map(check, captures.keys(), captures.values()))
         check_while_uploading(captures["only headers"])
+        check_key(bytes(MAX_BYTES))
 
 
 main()

@@ -18,8 +18,10 @@ SHOWN = bytes(byte % 128 if IS_SOUND[byte] and 32 <= byte % 128 < 127 else 32 fo
 http = urllib.request.build_opener(urllib.request.ProxyHandler({}))
 
 
-def call(token, method, path, body=None, content_type="application/json"):
+def call(token, method, path, body=None, content_type="application/json", key=None):
     headers = {"authorization": f"Bearer {token}", "content-type": content_type}
+    if key:
+        headers["idempotency-key"] = key
     request = urllib.request.Request(os.environ["URL"] + path, body, headers, method=method)
     try:
         with http.open(request, timeout=120) as reply:
@@ -66,10 +68,10 @@ def add_archivist(name):
     return json.loads(body_of(issued, 201))["token"]
 
 
-def upload(token, content):
+def upload(token, content, key=None):
     head = b'--the-boundary\r\nContent-Disposition: form-data; name="capture"; filename="a.cap"'
     form = head + b"\r\n\r\n" + content + b"\r\n--the-boundary--\r\n"
-    return call(token, "POST", "/captures", form, "multipart/form-data; boundary=the-boundary")
+    return call(token, "POST", "/captures", form, "multipart/form-data; boundary=the-boundary", key)
 
 
 def decode(content):

@@ -1,5 +1,6 @@
 #!/usr/bin/env python3
-"""The largest capture still downloads on a machine that's several times slower than this one.
+"""The largest capture still downloads, and is known when it's sent again, on a machine that's several
+times slower than this one.
 
 valgrind stands in for that machine. With no tool, all that it does is slow the server down."""
 import os
@@ -7,7 +8,7 @@ import shutil
 from pathlib import Path
 
 from archive import capture_of, download, keep
-from service import add_archivist, decode, running
+from service import add_archivist, body_of, decode, running, upload
 
 
 def main():
@@ -19,8 +20,10 @@ def main():
     with running():
         ann = add_archivist("ann")
         capture = keep(ann, content)
+        body_of(upload(ann, bytes(len(content)), key="big"), 202)
     with running(under=["valgrind", "-q", "--tool=none"]):
         assert download(ann, f"{capture}/pages.csv")[1:] == decode(content)[1]
+        assert b"already_done" in body_of(upload(ann, bytes(len(content)), key="big"), 409)
 
 
 main()
