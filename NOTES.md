@@ -1,13 +1,7 @@
 # Notes
 
 ## Open questions
-- Should a capture's id be random? Ids count up across all archivists, so from the gaps in mine I can
-  tell how many uploads others made in between, though not whose or what. They stay as they are for
-  now, since random ones would change what clients see, and the order of a list goes by them.
-- Should staff be able to list and disable accounts? Whoever has had a staff token can keep access by
-  adding another staff account, and no route shows that it's there.
-- Should an archivist's quota count bytes? It counts captures, and the largest takes about 57 MB with
-  its pages, so one archivist can store about 57 GB.
+None.
 
 ## Rules that must always hold
 1. A page closes only at the next header in its own magazine, or at the end of the capture. A header
@@ -28,6 +22,8 @@
    row has a page.
 10. Another archivist's slow requests don't hold up mine.
 11. An upload gets `already_done` only if that very file was saved for me under that key.
+12. Every issued token that works shows in the list of accounts, and one that was ended never works
+    again.
 
 ## Other rules
 - A capture is a run of 42-byte packets, and each byte has odd parity.
@@ -44,8 +40,11 @@
   pages are being saved waits for that, and times out after 30 seconds.
 - Someone else's capture gets 404, even for staff. But staff can issue a token for any account, the
   admin's too, and whoever has an account's token counts as that archivist in rules 6 and 8.
-- A request that had arrived when its token was replaced may still be carried out, in the 30 seconds
-  that it has.
+- Staff may end any account's token, their own too. That takes effect every time, even under a used
+  `idempotency-key`, and gets 204 even if there was none. The account keeps its captures, any that
+  are waiting are still decoded, and a new token opens it again.
+- A request that had arrived when its token was replaced or ended may still be carried out, in the 30
+  seconds that it has.
 - An archivist keeps at most 1,000 captures, and an upload past that gets 409 `quota`. A file that's
   too large gets 413, and one whose name is over 255 characters gets 400.
 - Uploading a file again makes another capture, unless it's under a key that's in use. Each archivist

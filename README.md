@@ -30,6 +30,12 @@ With the same `ADMIN_TOKEN` in another shell, add an archivist, and make a small
     api /captures/1/pages/1
     api /captures/1/pages.csv
 
+**Stop the old build before you start one that migrates.** A build changes the database's tables as
+it starts, and the old one's requests can make that fail.
+
+**Allow up to 57 GB for each archivist.** The quota counts captures, and not bytes. An archivist may
+keep 1,000, and the largest takes about 57 MB with its pages.
+
 ## The capture format
 A capture is a run of 42-byte packets. In every byte, the low seven bits are the value, and the top
 bit makes the number of ones odd.
@@ -79,7 +85,8 @@ Nor does changing `ADMIN_TOKEN` end a token that was issued for the admin's acco
 **The usual download changes some rows.** Text that a spreadsheet would run or change gets a `'` in
 front, as in `'=====` and `'007`. One can also go inside a row, after a comma or a semicolon, in case
 the spreadsheet splits cells there: `a;=b` becomes `a;'=b`, and `Oslo -3,-5 snow` becomes
-`Oslo -3,'-5 snow`. Such a row is longer than forty characters.
+`Oslo -3,'-5 snow`. Such a row is longer than forty characters. A row with spaces before its `=`,
+as in `  =1+1`, gets no `'`, so don't have a spreadsheet trim spaces as it imports.
 
 ## What's proved, and what's tested
 ### Proved

@@ -643,6 +643,7 @@ const marked_rows: List<(Str, Str)> = [
   ("a;=b", "a;'=b"),
   ("=a,@b;+c", "'=a,'@b;'+c"),
   ("007", "'007"),
+  ("  =1+1", "  =1+1"),
   ("'=a", "''=a"),
   ("Oslo -3, -5; a=b", "Oslo -3, -5; a=b"),
 ]
@@ -654,7 +655,7 @@ test "the usual download marks a row inside as well as in front, and the exact o
     usual = csv.rows(ann.get("/captures/{id}/pages.csv").body, ',')[1..].map(line => line[3])
     exact =
       csv.rows(ann.get("/captures/{id}/pages.csv?exact=true").body, ',')[1..].map(line => line[3])
-    expect usual.map(text => text.trim()) == marked_rows.map(((_, marked)) => marked)
+    expect usual.map(text => text.trim_end()) == marked_rows.map(((_, marked)) => marked)
     expect exact == marked_rows.map(((row, _)) => padded(row))
 
     // The marks are added to the forty characters, and replace none.
@@ -962,8 +963,7 @@ test "pages that were saved before they named an archivist are still theirs alon
   })
 }
 
-// An upload's id counts everyone's uploads, which is why that route is left out here. NOTES.md asks
-// whether it should.
+// An upload's id counts everyone's uploads, which is why that route is left out here.
 test "nobody else can tell that an archivist has a capture, except by the id of their own next one" {
   set_time_limit(5m)
   two_worlds.run(
