@@ -64,6 +64,7 @@ that page, and can replace its rows.
 | `GET /captures/:id/pages.csv` | Every row, as `page,magazine,row,text`. It adds `'` marks, so for the exact forty characters add `?exact=true` |
 | `DELETE /captures/:id` | Deletes a capture and its pages |
 | `POST /accounts`, `POST /accounts/:id/token` | Staff add an `archivist` or `staff` account, and replace its token |
+| `GET /accounts` | Staff list every account's `id`, `name`, `role` and `has_token`, which says whether a token that was issued for it still works |
 | `GET /healthz` | Whether the server is up. Only this needs no token |
 
 A list takes `limit`, up to 100, and `after`, which is the last reply's `next`.

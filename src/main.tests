@@ -79,6 +79,50 @@ test "staff can't reach someone's captures as themselves, but can issue a token 
   })
 }
 
+fn add_staff(by: TestClient, name: Str) -> Int {
+  by.post("/accounts", json.object().text("name", name).text("role", "staff").finish()).int_at("id")
+}
+
+fn issue_token(by: TestClient, id: Int) -> TestClient {
+  with_token("account {id}", by.post("/accounts/{id}/token", "").text_at("token"))
+}
+
+fn accounts_in(reply: Reply) -> List<Text> {
+  listed(reply, "items", ["id", "name", "role", "has_token"])
+}
+
+// Sam is account 3. He adds `spare`, which has a token, and `idle`. Returns Ann, Sam and the spare.
+fn add_sam_and_his_accounts() -> (TestClient, TestClient, TestClient) {
+  ann = add_archivist("ann")
+  sam = issue_token(admin(), add_staff(admin(), "sam"))
+  spare = issue_token(sam, add_staff(sam, "spare"))
+  _ = add_staff(sam, "idle")
+  (ann, sam, spare)
+}
+
+test "staff see every account, and whether it has a token" {
+  with_server(() => {
+    (ann, sam, _) = add_sam_and_his_accounts()
+    all: List<Text> = [
+      "1 admin staff false",
+      "2 ann archivist true",
+      "3 sam staff true",
+      "4 spare staff true",
+      "5 idle staff false",
+    ]
+    expect accounts_in(admin().get("/accounts")) == all and accounts_in(sam.get("/accounts")) == all
+    expect sam.get("/accounts").json_at("items.1")
+      == `{"id":2,"name":"ann","role":"archivist","has_token":true}`
+
+    first = sam.get("/accounts?limit=2")
+    expect accounts_in(first) == all[..2]
+    expect accounts_in(sam.get("/accounts?limit=2&after={first.text_at("next")}")) == all[2..4]
+    expect sam.get("/accounts?limit=101").status() == 400
+
+    expect ann.get("/accounts").status() == 403 and anonymous().get("/accounts").status() == 401
+  })
+}
+
 test "an upload is accepted with its name and size" {
   with_server(() => {
     accepted = upload(add_archivist("ann"), [0, 255, 13, 10])
