@@ -65,6 +65,7 @@ that page, and can replace its rows.
 | `DELETE /captures/:id` | Deletes a capture and its pages |
 | `POST /accounts`, `POST /accounts/:id/token` | Staff add an `archivist` or `staff` account, and replace its token |
 | `GET /accounts` | Staff list every account's `id`, `name`, `role` and `has_token`, which says whether a token that was issued for it still works |
+| `DELETE /accounts/:id/token` | Staff end an account's token. It keeps its captures, and a new token opens it again |
 | `GET /healthz` | Whether the server is up. Only this needs no token |
 
 A list takes `limit`, up to 100, and `after`, which is the last reply's `next`.
@@ -80,8 +81,19 @@ so send that again under a key of its own.
 **Your captures are private from other archivists, but staff have to be trusted.** A staff token
 can't reach them, but staff can issue a token for any account, the admin's too, and then read or
 delete its captures. That ends the account's last token, but it doesn't end `ADMIN_TOKEN`.
-Nor does changing `ADMIN_TOKEN` end a token that was issued for the admin's account. To do that, call
-`POST /accounts/1/token`.
+`ADMIN_TOKEN` always works, and `has_token` doesn't count it. Nor does changing it end a token that
+was issued for the admin's account.
+
+**When a staff member leaves,** they may hold the token of any account, and the list doesn't say who
+has which.
+1. If they could know `ADMIN_TOKEN`, change it, and restart every copy of the server.
+2. With `ADMIN_TOKEN`, read every page of `GET /accounts`. Call `DELETE /accounts/:id/token` for their
+   account, and for each other `staff` one with `has_token` whose token you can't vouch for. Account 1
+   is one of those.
+3. Read the list again, since they could add accounts and issue tokens meanwhile. Repeat until no such
+   token is left.
+4. Do the same for each archivist's token that they issued or saw, or might have. Then issue new
+   tokens to those who are staying.
 
 **The usual download changes some rows.** Text that a spreadsheet would run or change gets a `'` in
 front, as in `'=====` and `'007`. One can also go inside a row, after a comma or a semicolon, in case
@@ -144,6 +156,8 @@ and that a download sends what the CSV writer was handed and nothing more.
 - That no reply depends on what's in another archivist's captures. Nor does one depend on whether they
   have any, **except for the ids,** which count everyone's uploads. How long a reply takes isn't
   compared.
+- That the list of accounts shows just the issued tokens that work, and that one that was ended stays
+  ended.
 - That a token signs in its own account, and that archivists can't delete each other's captures.
 - That a decoded capture downloads within 10 seconds, and is browsed within one, whatever came
   before it. test/earlier_captures.py and test/histories.py try that after uploads, deletions and

@@ -1,4 +1,4 @@
-// Staff add and list accounts, and hand out their tokens.
+// Staff add and list accounts, and hand out and end their tokens.
 import json { Json }
 import sql { Row }
 import server/auth
@@ -15,6 +15,9 @@ pub fn add_routes(edit router: http.Router<Text>) {
 
   // A token is never stored, so a retry can't be sent the same one. It gets a new one.
   router.change("POST /accounts/:id/token", replace_token, key: :ignored)
+
+  // A repeat has to end any token that was issued in between.
+  router.change("DELETE /accounts/:id/token", end_token, key: :ignored)
 }
 
 data Account is Json, Row { id: Int, name: Text, role: Role, has_token: Bool }
@@ -47,4 +50,8 @@ fn replace_token(staff: Staff<Text>, edit tx: Tx, id: Int) -> http.Response {
     "update {access.accounts_for_staff(staff)} set token_hash = {token.hash} where id = {id}"
   )
   http.json_with_token(201, "token", token)
+}
+
+fn end_token(staff: Staff<Text>, edit tx: Tx, id: Int) {
+  tx.must_change("update {access.accounts_for_staff(staff)} set token_hash = null where id = {id}")
 }

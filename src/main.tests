@@ -9,7 +9,9 @@ import sql
 import tasks
 import server/access_test { Customer }
 import server/db { Schema }
-import server/scenarios { Reply, TestClient, anonymous, as_user, becomes_true, move_clock, wait }
+import server/scenarios {
+  Reply, TestClient, anonymous, as_user, becomes_true, kill, move_clock, start, wait,
+}
 import server/test_db
 import server/two_worlds
 import ./access
@@ -120,6 +122,90 @@ test "staff see every account, and whether it has a token" {
     expect sam.get("/accounts?limit=101").status() == 400
 
     expect ann.get("/accounts").status() == 403 and anonymous().get("/accounts").status() == 401
+  })
+}
+
+test "staff end tokens, which stay ended after a restart" {
+  with_server(() => {
+    (ann, sam, spare) = add_sam_and_his_accounts()
+    for id in [2, 3, 99] { expect ann.delete("/accounts/{id}/token").status() == 403 }
+    expect anonymous().delete("/accounts/3/token").status() == 401
+    expect [ann, sam, spare].all(client => client.get("/captures").status() == 200)
+
+    for id in [3, 4, 5] {
+      expect admin().delete("/accounts/{id}/token").status() == 204
+    }
+
+    expect admin().delete("/accounts/99/token").status() == 404
+    for _ in 0..2 {
+      expect [ann, sam, spare].map(client => client.get("/captures").status()) == [200, 401, 401]
+      expect listed(admin().get("/accounts"), "items", ["has_token"])
+        == ["false", "true", "false", "false", "false"]
+      kill()
+      start([])
+    }
+  })
+}
+
+test "an account whose token is ended keeps its captures, and a used key ends the next one too" {
+  set_time_limit(5m)
+  with_server(() => {
+    (ann, out) = (add_archivist("ann"), admin().with_header("idempotency-key", "out"))
+
+    // The lock keeps the capture waiting.
+    while_holding("lock table page", () => {
+      expect upload(ann, evening()).status() == 202
+      expect out.delete("/accounts/2/token").status() == 204
+      expect ann.get("/captures").status() == 401
+    })
+
+    expect becomes_true(10m, () => count_of("select count(*) from page") == 3)
+    again = issue_token(admin(), 2)
+    expect again.get("/captures/1").text_at("status") == "decoded"
+    expect ann.get("/captures/1").status() == 401
+
+    expect out.delete("/accounts/2/token").status() == 204
+    expect again.get("/captures/1").status() == 401
+  })
+}
+
+test "a token for the admin's account can end itself, and ADMIN_TOKEN still works" {
+  with_server(() => {
+    issued = issue_token(admin(), 1)
+    expect accounts_in(issued.get("/accounts")) == ["1 admin staff true"]
+    expect issued.delete("/accounts/1/token").status() == 204
+    expect issued.get("/accounts").status() == 401
+    expect accounts_in(admin().get("/accounts")) == ["1 admin staff false"]
+  })
+}
+
+data Issued { account: Int, client: TestClient, works: Bool = true }
+
+test "however tokens are issued and ended, those that work are the ones that the list shows" {
+  set_time_limit(5m)
+  var rng = random.new(each(1, 2))
+  with_server(() => {
+    var tokens: List<Issued> = [Issued { account: 2, client: add_archivist("ann") }]
+    expect add_staff(admin(), "sam") == 3
+    for _ in 0..25 {
+      staff = [admin()]
+        + tokens.filter(token => token.works and token.account != 2).map(token => copy token.client)
+      by = with_key(staff[rng.below(staff.size)], KeyHeader.all[rng.below(KeyHeader.all.size)])
+      account = 1 + rng.below(3)
+      for edit token in tokens { token.works = token.works and token.account != account }
+      if rng.below(2) == 0 {
+        tokens.push(Issued { account, client: issue_token(by, account) })
+      } else {
+        expect by.delete("/accounts/{account}/token").status() == 204
+      }
+
+      for token in tokens {
+        expect token.client.get("/captures").status() == if token.works { 200 } else { 401 }
+      }
+
+      expect listed(admin().get("/accounts"), "items", ["has_token"])
+        == [1, 2, 3].map(id => "{tokens.any(token => token.works and token.account == id)}")
+    }
   })
 }
 
