@@ -179,6 +179,23 @@ test "a token for the admin's account can end itself, and ADMIN_TOKEN still work
   })
 }
 
+// A request is signed in when its headers arrive, and its sender chooses when the body does.
+test "someone whose token is ended can't get back in by a request that they'd begun" {
+  with_server(() => {
+    sam = issue_token(admin(), add_staff(admin(), "sam"))
+    (comeback, _) = tasks.all(
+      () => sam.with_slow_body(3s).post("/accounts/2/token", " ".repeat(100)),
+      () => {
+        wait(1s)
+        expect admin().delete("/accounts/2/token").status() == 204
+      },
+    )
+
+    expect accounts_in(admin().get("/accounts")) == ["1 admin staff false", "2 sam staff false"]
+    expect comeback.status() == 401
+  })
+}
+
 data Issued { account: Int, client: TestClient, works: Bool = true }
 
 test "however tokens are issued and ended, those that work are the ones that the list shows" {
