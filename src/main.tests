@@ -179,20 +179,75 @@ test "a token for the admin's account can end itself, and ADMIN_TOKEN still work
   })
 }
 
-// A request is signed in when its headers arrive, and its sender chooses when the body does.
+// A request is signed in when its headers arrive, and its sender chooses when the body does. The
+// library signs it in again only if that takes a few seconds.
 test "someone whose token is ended can't get back in by a request that they'd begun" {
   with_server(() => {
     sam = issue_token(admin(), add_staff(admin(), "sam"))
     (comeback, _) = tasks.all(
-      () => sam.with_slow_body(3s).post("/accounts/2/token", " ".repeat(100)),
+      () => sam.with_slow_body(1s).post("/accounts/2/token", " ".repeat(100)),
       () => {
-        wait(1s)
+        wait(500ms)
         expect admin().delete("/accounts/2/token").status() == 204
       },
     )
 
     expect accounts_in(admin().get("/accounts")) == ["1 admin staff false", "2 sam staff false"]
     expect comeback.status() == 401
+  })
+}
+
+// Every route that changes accounts. Ann is account 2.
+table StaffWrite | method: Str | path: Str           | body: Str {
+  add_account    | "POST"      | "/accounts"         | `{"name":"spare","role":"staff"}`
+  issue_token    | "POST"      | "/accounts/2/token" | ""
+  end_token      | "DELETE"    | "/accounts/2/token" | ""
+}
+
+fn saved_accounts() -> List<List<Text?>> {
+  test_db.rows("select account::text from account order by id")
+}
+
+test "once a token has been ended or replaced, no request that has it changes any account" {
+  set_time_limit(5m)
+  (write, account, ending) = (each(StaffWrite.all), each(1, 3), each("DELETE", "POST"))
+  body_takes = each(0s, 1s)
+  with_server(() => {
+    _ = add_archivist("ann")
+    expect add_staff(admin(), "sam") == 3
+    leaver = issue_token(admin(), account).with_slow_body(body_takes)
+    (_, status, when_ended) = tasks.all(
+      // If the request's body is quick, it waits here, and is part done when the token is ended.
+      () => while_holding("select from account where id = 2 for update", () => wait(2s)),
+      () => {
+        wait(500ms)
+        leaver.call(write.method, write.path, write.body.pad_end(100)).status()
+      },
+      () => {
+        wait(1s)
+        expect admin().call(ending, "/accounts/{account}/token", "").status() is 201 | 204
+        saved_accounts()
+      },
+    )
+
+    expect saved_accounts() == when_ended
+    expect if body_takes == 0s { status is 201 | 204 } else { status == 401 }
+  })
+}
+
+test "of two staff who end each other's tokens at once, one is left" {
+  set_time_limit(5m)
+  with_server(() => {
+    (_, sam, spare) = add_sam_and_his_accounts()
+    simulate(only: [], () => {
+      statuses = tasks.all(
+        () => sam.delete("/accounts/4/token").status(),
+        () => spare.delete("/accounts/3/token").status(),
+      )
+      has_token = listed(admin().get("/accounts"), "items", ["has_token"])[2..4].join(" ")
+      expect (statuses, has_token) == ((204, 401), "true false")
+        or (statuses, has_token) == ((401, 204), "false true")
+    })
   })
 }
 
