@@ -44,7 +44,8 @@ None.
   `idempotency-key`, and gets 204 even if there was none. The account keeps its captures, any that
   are waiting are still decoded, and a new token opens it again.
 - A request that had arrived when its token was replaced or ended may still be carried out, in the 30
-  seconds that it has.
+  seconds that it has. But one that adds an account, or issues or ends a token, is either done first
+  or refused.
 - An archivist keeps at most 1,000 captures, and an upload past that gets 409 `quota`. A file that's
   too large gets 413, and one whose name is over 255 characters gets 400.
 - Uploading a file again makes another capture, unless it's under a key that's in use. Each archivist

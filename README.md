@@ -157,7 +157,7 @@ and that a download sends what the CSV writer was handed and nothing more.
   have any, **except for the ids,** which count everyone's uploads. How long a reply takes isn't
   compared.
 - That the list of accounts shows just the issued tokens that work, and that one that was ended stays
-  ended.
+  ended. Nor can a request that was under way with it change any account afterward.
 - That a token signs in its own account, and that archivists can't delete each other's captures.
 - That a decoded capture downloads within 10 seconds, and is browsed within one, whatever came
   before it. test/earlier_captures.py and test/histories.py try that after uploads, deletions and

@@ -1,10 +1,12 @@
 // Who is calling, and which rows they may reach. A statement takes each table from one of these
 // functions, and the library adds the owner's condition, so a handler can't forget it.
 
+import error
 import json { Json }
 import keys
 import sql { Row }
 import server/auth
+import server/db { Tx }
 import server/http { Staff }
 import server/row_ids
 import server/tables
@@ -19,23 +21,29 @@ pub Role is Row
 // The first migration adds this account, which is staff.
 const admin_id: Str = "1"
 
+// Whoever sent a request. `token_hash` is none if they used ADMIN_TOKEN.
+pub type Bearer { pub readonly account_id: Text, token_hash: [u8; 32]? }
+
 data TokenOwner is Row { id: Int, role: Role }
 
 // The admin's token is a setting. Every other is stored, as its hash.
-pub fn sign_in(request: http.SignInRequest, admin_token: keys.Key) -> auth.SignIn<Text> {
+pub fn sign_in(request: http.SignInRequest, admin_token: keys.Key) -> auth.SignIn<Bearer> {
   proof = auth.verify_key("ADMIN_TOKEN", request.bearer(), admin_token) catch e {
     return auth.key_unavailable(e)
   }
 
   if proof is not none {
-    return auth.by_proof_lookup(proof, _ => :found(copy admin_id, Int(Role.staff)))
+    admin = Bearer { account_id: admin_id, token_hash: none }
+    return auth.by_proof_lookup_with_id(proof, _ => :found(admin, Int(Role.staff)), account_of)
   }
 
-  auth.by_hash(request.bearer(), hash => {
+  auth.by_hash_with_id(request.bearer(), hash => {
     owner = Accounts.whole().find_by_token<TokenOwner>("token_hash", hash) else return :unknown
-    :found("{owner.id}", Int(owner.role))
-  })
+    :found(Bearer { account_id: "{owner.id}", token_hash: hash }, Int(owner.role))
+  }, account_of)
 }
+
+fn account_of(bearer: Bearer) -> Text { bearer.account_id }
 
 // ## Tables
 
@@ -79,8 +87,26 @@ UploadKeys is tables.OfMember {
   member_column = "archivist_id"
 }
 
-pub fn accounts_for_staff(staff: Staff<Text>) -> sql.Writable<Accounts, sql.Everyone> {
+fn accounts_for_staff(staff: Staff<Bearer>) -> sql.Writable<Accounts, sql.Everyone> {
   Accounts.whole().for_staff(staff)
+}
+
+pub fn accounts_to_read(staff: Staff<Bearer>) -> sql.Rows<Accounts> {
+  accounts_for_staff(staff).read_only()
+}
+
+// A request is signed in before its body arrives, so its token may have been ended since. This
+// checks it again, and the lock keeps it from being ended until the commit. Otherwise someone who
+// has left could always have a request under way that issues them another.
+pub fn accounts_to_change(
+  staff: Staff<Bearer>,
+  edit tx: Tx,
+) -> sql.Writable<Accounts, sql.Everyone> {
+  accounts = accounts_for_staff(staff)
+  hash = staff.id.token_hash else return accounts
+  own = tx.one<Int>("select id from {accounts} where token_hash = {hash} for no key update")
+  if own is none { fail error.new(401, "sign in to do this") }
+  accounts
 }
 
 pub fn captures(archivist: auth.Owner) -> sql.Writable<Captures> { Captures.writable(archivist) }

@@ -9,7 +9,7 @@ import server/owned
 import server/row
 import server/row_ids { Id }
 import server/verbs { Verbs }
-import ./access { Captures }
+import ./access { Bearer, Captures }
 import ./decoding
 import ./upload_keys { UploadKey }
 
@@ -22,10 +22,13 @@ type FileName = Text where it.char_count() <= 255
 data UploadInputs { form: multipart.Form }
 
 // This isn't a `change`, which would tell any upload under a used key that it's already done.
-const upload_route =
-  http.plan<http.Writes, Text, SignedIn<Text>>("POST /captures", [], http.taken_by<UploadInputs>)
+const upload_route = http.plan<http.Writes, Bearer, SignedIn<Bearer>>(
+  "POST /captures",
+  [],
+  http.taken_by<UploadInputs>,
+)
 
-pub fn add_routes(edit router: http.Router<Text>) {
+pub fn add_routes(edit router: http.Router<Bearer>) {
   // On a slow machine, reading and hashing the largest file passes the usual limit of 250 ms.
   uploads = http.Options { max_body: max_capture_bytes + max_form_overhead, cpu: 10s }
   router.with(uploads, group => group.writes(upload_route, upload))
@@ -54,7 +57,7 @@ data Capture is Row {
 Capture is Json
 
 // This leaves out their content, which is large.
-fn summaries(caller: SignedIn<Text>) -> sql.Rows<Capture> {
+fn summaries(caller: SignedIn<Bearer>) -> sql.Rows<Capture> {
   """
     select id, file_name, size, uploaded_at,
       case when decoded_at is null then 'waiting' else 'decoded' end as status,
@@ -63,16 +66,16 @@ fn summaries(caller: SignedIn<Text>) -> sql.Rows<Capture> {
     """
 }
 
-fn list(caller: SignedIn<Text>, paging: owned.Wanted<100>) -> db.Page<Capture> {
+fn list(caller: SignedIn<Bearer>, paging: owned.Wanted<100>) -> db.Page<Capture> {
   db.page<Capture>(summaries(caller), "id", paging.page())
 }
 
-fn show(caller: SignedIn<Text>, edit tx: Tx, id: Id<Captures>) -> Capture {
+fn show(caller: SignedIn<Bearer>, edit tx: Tx, id: Id<Captures>) -> Capture {
   error.found(tx.find<Capture>(summaries(caller), id))
 }
 
 // An empty answer would look like a capture with no pages, so one that's still waiting gets 409.
-pub fn check_decoded(caller: SignedIn<Text>, edit tx: Tx, id: Id<Captures>) {
+pub fn check_decoded(caller: SignedIn<Bearer>, edit tx: Tx, id: Id<Captures>) {
   claim if succeeds { show(id: id) returned Capture { status: :decoded, .. } }
 
   if show(caller, edit tx, id).status is :waiting {
@@ -81,7 +84,7 @@ pub fn check_decoded(caller: SignedIn<Text>, edit tx: Tx, id: Id<Captures>) {
 }
 
 // The lock makes an archivist's uploads take turns, so two can't share the last place.
-fn check_quota(caller: SignedIn<Text>, edit tx: Tx) {
+fn check_quota(caller: SignedIn<Bearer>, edit tx: Tx) {
   tx.lock(caller.owner())
   kept = row.required(tx.one<Int>("select count(*) from {access.captures(caller.owner())}"))
   if kept >= max_captures {
@@ -89,7 +92,7 @@ fn check_quota(caller: SignedIn<Text>, edit tx: Tx) {
   }
 }
 
-fn upload(call: http.Call<SignedIn<Text>>) -> http.Response {
+fn upload(call: http.Call<SignedIn<Bearer>>) -> http.Response {
   form = call.inputs<UploadInputs>().form
   file = form.file("capture") else fail error.bad_request("Send a file in the field `capture`.")
   key = upload_keys.sent_with(call, file)
@@ -97,7 +100,7 @@ fn upload(call: http.Call<SignedIn<Text>>) -> http.Response {
 }
 
 fn save_once(
-  caller: SignedIn<Text>,
+  caller: SignedIn<Bearer>,
   edit tx: Tx,
   file: UploadedFile,
   key: UploadKey?,
@@ -119,7 +122,7 @@ fn save_once(
   accepted
 }
 
-fn save(caller: SignedIn<Text>, edit tx: Tx, file: UploadedFile) -> Accepted<Capture> {
+fn save(caller: SignedIn<Bearer>, edit tx: Tx, file: UploadedFile) -> Accepted<Capture> {
   file_name = FileName.of(copy file.header.client_file_name)
     else fail error.bad_request("The file's name is over 255 characters.")
   if file.content.size > max_capture_bytes { fail error.new(413, code: "too_large") }
@@ -134,6 +137,6 @@ fn save(caller: SignedIn<Text>, edit tx: Tx, file: UploadedFile) -> Accepted<Cap
 }
 
 // The database deletes its pages with it. If it's still waiting, its job finds nothing to do.
-fn delete(caller: SignedIn<Text>, edit tx: Tx, id: Id<Captures>) {
+fn delete(caller: SignedIn<Bearer>, edit tx: Tx, id: Id<Captures>) {
   tx.must_change("delete from {access.captures(caller.owner())} where id = {id}")
 }

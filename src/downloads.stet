@@ -9,12 +9,12 @@ import server/http { SignedIn }
 import server/row_ids { Id }
 import server/sheets
 import server/verbs { Verbs }
-import ./access { Captures }
+import ./access { Bearer, Captures }
 import ./captures
 import ./packets { Magazine, RowNumber, RowText }
 import ./records
 
-pub fn add_routes(edit router: http.Router<Text>) {
+pub fn add_routes(edit router: http.Router<Bearer>) {
   // The largest capture's rows are read in one stretch of about 100 ms, which on a slow or busy
   // machine passes the usual limit of 250 ms.
   router.with(http.Options { priority: :low, cpu: 10s }, group => {
@@ -94,7 +94,7 @@ fn sheet_of(lines: [Line], magazines: [Magazine], is_exact: Bool) -> csv.Writer 
 }
 
 fn download(
-  caller: SignedIn<Text>,
+  caller: SignedIn<Bearer>,
   edit tx: Tx,
   id: Id<Captures>,
   wanted: Wanted,

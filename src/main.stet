@@ -11,7 +11,7 @@ import server/config
 import server/db { Db }
 import server/http
 import server/owned
-import ./access { Role }
+import ./access { Bearer, Role }
 import ./accounts
 import ./captures
 import ./database
@@ -36,7 +36,7 @@ claim before access.page_rows(_, capture_id) inside db.snapshot {
   any captures.check_decoded(_, _, id) returned _ { id.value == capture_id }
 }
 
-fn add_routes(edit router: http.Router<Text>) {
+fn add_routes(edit router: http.Router<Bearer>) {
   accounts.add_routes(edit router)
   captures.add_routes(edit router)
   pages.add_routes(edit router)

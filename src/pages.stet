@@ -7,11 +7,11 @@ import server/http { SignedIn }
 import server/owned
 import server/row_ids { Id }
 import server/verbs { Verbs }
-import ./access { Captures }
+import ./access { Bearer, Captures }
 import ./captures
 import ./packets { Magazine, RowText, header_row }
 
-pub fn add_routes(edit router: http.Router<Text>) {
+pub fn add_routes(edit router: http.Router<Bearer>) {
   router.query("GET /captures/:id/pages", list)
   router.query("GET /captures/:id/pages/:number", show)
 }
@@ -21,7 +21,7 @@ data Heading is Json { number: Int, magazine: Magazine, header: RowText }
 data Filter is http.Query { magazine: Magazine? = none }
 
 fn find_pages(
-  caller: SignedIn<Text>,
+  caller: SignedIn<Bearer>,
   edit tx: Tx,
   id: Id<Captures>,
   filter: Filter,
@@ -35,7 +35,7 @@ fn find_pages(
 // Every page has a header, so given page numbers in order, this returns one for each. Without the
 // `between`, Postgres reads all of a new capture's rows to find them.
 fn headers_of(
-  caller: SignedIn<Text>,
+  caller: SignedIn<Bearer>,
   edit tx: Tx,
   id: Id<Captures>,
   pages: [Int],
@@ -50,7 +50,7 @@ fn headers_of(
 }
 
 fn list(
-  caller: SignedIn<Text>,
+  caller: SignedIn<Bearer>,
   edit tx: Tx,
   id: Id<Captures>,
   filter: Filter,
@@ -88,7 +88,7 @@ fn list(
 data PageRow is Json, Row { number: Int, text: RowText }
 data WholePage is Json { number: Int, magazine: Magazine, rows: List<PageRow> }
 
-fn show(caller: SignedIn<Text>, edit tx: Tx, id: Id<Captures>, number: Int) -> WholePage {
+fn show(caller: SignedIn<Bearer>, edit tx: Tx, id: Id<Captures>, number: Int) -> WholePage {
   captures.check_decoded(caller, edit tx, id)
   magazine = error.found(tx.one<Magazine>("""
     select magazine from {access.pages(caller.owner(), id.value)} where number = {number}

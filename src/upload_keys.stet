@@ -7,7 +7,7 @@ import server/auth { Owner }
 import server/db { Tx }
 import server/http { SignedIn }
 import server/repeats
-import ./access
+import ./access { Bearer }
 
 // The library's key lasts a day, and the record of its file mustn't go first.
 const kept_for = 48h
@@ -27,7 +27,7 @@ pub fn hash_of(file: UploadedFile) -> List<u8> {
   hash(hash(file.header.client_file_name) + hash(file.content))
 }
 
-pub fn sent_with(call: http.Call<SignedIn<Text>>, file: UploadedFile) -> UploadKey? {
+pub fn sent_with(call: http.Call<SignedIn<Bearer>>, file: UploadedFile) -> UploadKey? {
   claim if succeeds and result is some(key) { key.file_hash == hash_of(file) }
 
   shared_key = try repeats.key_sent(call)
