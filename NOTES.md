@@ -55,5 +55,6 @@ None.
   any upload under a key that an older build accepted without recording its file.
 - A form that can't be read, or hasn't just one file in `capture`, gets 400 whatever its key. The
   limits on a file's name and size, and the quota, come after the key.
-- A hash of a file that was sent under a key is kept, even if the capture is deleted, until that
-  archivist's first upload under a key that's over two days later.
+- Under a key, file names are compared as they're saved, with U+FFFD for invalid UTF-8.
+- The hash of a file that was saved under a key outlasts its capture. Once it's two days old, that
+  archivist's next accepted upload with a key removes it.

@@ -33,8 +33,8 @@ With the same `ADMIN_TOKEN` in another shell, add an archivist, and make a small
 **Stop the old build before you start one that migrates.** A build changes the database's tables as
 it starts, and the old one's requests can make that fail.
 
-**Allow up to 57 GB for each archivist.** The quota counts captures, and not bytes. An archivist may
-keep 1,000, and the largest takes about 57 MB with its pages.
+**One archivist can store about 57 GB, or at worst 60.** The quota counts captures, and not bytes. They
+may keep 1,000, and the largest takes about 57 MB with its pages, or 60 if its text doesn't compress.
 
 ## The capture format
 A capture is a run of 42-byte packets. In every byte, the low seven bits are the value, and the top
@@ -80,20 +80,19 @@ so send that again under a key of its own.
 
 **Your captures are private from other archivists, but staff have to be trusted.** A staff token
 can't reach them, but staff can issue a token for any account, the admin's too, and then read or
-delete its captures. That ends the account's last token, but it doesn't end `ADMIN_TOKEN`.
-`ADMIN_TOKEN` always works, and `has_token` doesn't count it. Nor does changing it end a token that
-was issued for the admin's account.
+delete its captures. That ends the account's last token. For the admin's account, the routes and
+`has_token` are only about an issued token. `ADMIN_TOKEN` always works, and changing it doesn't end
+an issued one.
 
 **When a staff member leaves,** they may hold the token of any account, and the list doesn't say who
 has which.
 1. If they could know `ADMIN_TOKEN`, change it, and restart every copy of the server.
-2. With `ADMIN_TOKEN`, read every page of `GET /accounts`. Call `DELETE /accounts/:id/token` for their
-   account, and for each other `staff` one with `has_token` whose token you can't vouch for. Account 1
-   is one of those.
-3. Read the list again, since they could add accounts and issue tokens meanwhile. Repeat until no such
-   token is left.
-4. Do the same for each archivist's token that they issued or saw, or might have. Then issue new
-   tokens to those who are staying.
+2. With `ADMIN_TOKEN`, read every page of `GET /accounts`. Call `DELETE /accounts/:id/token` for each
+   `staff` account with `has_token`, including account 1.
+3. Read the list again, since they could have added more meanwhile. Repeat until no staff account has
+   a token.
+4. End each archivist's token that they could have issued or seen.
+5. Issue new tokens to those who are staying.
 
 **The usual download changes some rows.** Text that a spreadsheet would run or change gets a `'` in
 front, as in `'=====` and `'007`. One can also go inside a row, after a comma or a semicolon, in case
@@ -127,10 +126,12 @@ Of reading:
   snapshot, and found it decoded.
 
 Of an upload under a key:
-- It's saved only after the key was reserved, and it's accepted only once the key has been used up
-  with a hash of that file's name and bytes.
-- The server's own `already_done` is sent only if the hash that it read for the key is this file's.
-  That the hash is written and read under the right key is only tested.
+- Its file is saved only after the library has found the key free. It's accepted only once the key
+  has then been used up, with that file's hash.
+- The check of its key says `already_done` only if the hash that it read is this file's.
+
+That the key is the one that was sent, that a hash covers a file's name and bytes, and that it's
+written and read under the right key are only tested.
 
 **The proofs stop at SQL, and at the libraries.** They don't know what a statement returns or
 changes, and don't cover the CSV or JSON that's written from a reply's values. That an upload saves

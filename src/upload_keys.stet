@@ -40,6 +40,10 @@ pub fn sent_with(call: http.Call<SignedIn<Bearer>>, file: UploadedFile) -> Uploa
 
 // Fails unless the key is free. No other request can then have it until this transaction ends.
 pub fn UploadKey.reserve(self, edit tx: Tx) {
+  claim if succeeds {
+    last Tx.claim_key returned found and found is :first | :lapsed
+  }
+
   claim before already_done() {
     last UploadKey.saved_file_hash returned some(saved) and saved == @file_hash
   }
