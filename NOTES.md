@@ -24,6 +24,15 @@ None.
 11. An upload gets `already_done` only if that very file was saved for me under that key.
 12. Every issued token that works shows in the list of accounts, and one that was ended never works
     again.
+13. A mended row is forty characters, and is made only from copies of that row of that page that
+    don't contradict each other wherever they're readable.
+14. Every showing is in just one edition page, or is counted as unlabeled.
+15. Each reply shows one whole edition, and only the latest that I asked for, whatever crashes or
+    overlaps.
+16. An edition that was accepted is made once and whole, even if the server crashes, unless I replace
+    it or delete its capture. At the largest size, an idle server makes it within a minute.
+17. An edition is as private and as prompt as its capture's own pages, which it never changes, and
+    which stay readable while it's made.
 
 ## Other rules
 - A capture is a run of 42-byte packets, and each byte has odd parity.
@@ -58,3 +67,12 @@ None.
 - Under a key, file names are compared as they're saved, with U+FFFD for invalid UTF-8.
 - The hash of a file that was saved under a key outlasts its capture. Once it's two days old, that
   archivist's next accepted upload with a key removes it.
+- A request for an edition that gets 400 or 409 leaves the last one as it was. Its body is judged
+  before its capture is looked up, so a bad one gets 400 for any id.
+- Asking for an edition again makes it again, even with the same places. The last one can't be read
+  from then on.
+- A capture that's still waiting has no edition, so its edition's four reading routes get 404.
+- A list's `after` goes by page number, so if the edition is replaced between two replies, the second
+  goes on from that number in the new one.
+- A try at making an edition has 30 minutes, and deleting its capture waits for its save, as with
+  decoding. Asking for another doesn't wait for it.
