@@ -1,8 +1,8 @@
 // Puts interleaved packets back together as pages.
-import ./packets { Magazine, Packet, RowNumber, RowText, header_row }
+import ./packets { Magazine, Packet, RowNumber, header_row }
 
 // `header_at` is the position of the packet that opened the page. That packet is also its row 0.
-pub data Page { header_at: Size, magazine: Magazine, rows: Map<RowNumber, RowText> }
+pub data Page { header_at: Size, magazine: Magazine, rows: Map<RowNumber, Packet> }
 
 // The pages are in the order of their headers.
 pub data Assembly { pages: List<Page>, discarded_rows: Int }
@@ -29,7 +29,7 @@ pub spec fn comes_before_any_header(stream: [Packet], at: Int) -> Bool {
 spec fn has_last_copies(page: Page, stream: [Packet], end: Int) -> Bool {
   end <= stream.size and every at in 0..end {
     if belongs_on(stream, at, page.header_at) and is_last_copy(stream, at, page.header_at, end) {
-      page.rows.get(stream[at].row) == stream[at].text
+      page.rows.get(stream[at].row) == stream[at]
     }
   }
 }
@@ -43,12 +43,12 @@ pub spec fn is_last_copy(stream: [Packet], at: Int, header_at: Int, end: Int) ->
 // Whether each of the page's rows is the last copy that was sent for that page with that number, of
 // the first `end` packets.
 spec fn has_only_own_rows(page: Page, stream: [Packet], end: Int) -> Bool {
-  every number, text in page.rows {
+  every number, packet in page.rows {
     any at in 0..stream.size {
       belongs_on(stream, at, page.header_at)
         and is_last_copy(stream, at, page.header_at, end)
         and stream[at].row == number
-        and stream[at].text == text
+        and stream[at] == packet
     }
   }
 }
@@ -98,7 +98,7 @@ pub fn assemble(stream: [Packet]) -> Assembly {
     }
 
     match open_pages.get(packet.magazine) {
-      some(open) => pages[open].rows[packet.row] = packet.text
+      some(open) => pages[open].rows[packet.row] = packet
       none => discarded_rows += 1
     }
   }

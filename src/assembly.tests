@@ -1,14 +1,14 @@
 import ./broadcast { padded }
 
 fn sent(magazine: Magazine, row: RowNumber, text: Str) -> Packet {
-  Packet { magazine, row, text: padded(text) }
+  Packet { magazine, row, text: padded(text), is_readable: [true; 40] }
 }
 
 // Each page as a line, such as "1: 0=NEWS 1=rain".
 fn outline(assembly: Assembly) -> List<Text> {
   assembly.pages.map(page => {
     rows = page.rows.entry_list().sorted_by(entry => entry.key)
-    "{page.magazine}: {rows.map(entry => "{entry.key}={entry.value.trim()}").join(" ")}"
+    "{page.magazine}: {rows.map(entry => "{entry.key}={entry.value.text.trim()}").join(" ")}"
   })
 }
 
@@ -54,10 +54,10 @@ test "it agrees with reading ahead from each header" (addresses: List<(Few, Few)
   for header_at, header in stream {
     if header.row != 0 { continue }
     var page = Page { header_at, magazine: header.magazine, rows: Map() }
-    page.rows[0] = header.text
+    page.rows[0] = header
     for packet in stream[header_at + 1..].filter(packet => packet.magazine == header.magazine) {
       if packet.row == 0 { break }
-      page.rows[packet.row] = packet.text
+      page.rows[packet.row] = packet
       rows_placed += 1
     }
 

@@ -1,7 +1,8 @@
 // The broadcast's format. A capture is a run of packets, and a packet is a magazine number, a row
 // number and forty characters. Every byte is seven bits of value under a bit of odd parity.
+import arrays
 
-const row_width = 40
+pub const row_width = 40
 const address_size = 2
 pub const packet_size = address_size + row_width
 
@@ -13,7 +14,14 @@ pub type RowText = Text where it.size == row_width and it.bytes.all(byte => ' ' 
 
 pub const header_row = 0
 
-pub data Packet { magazine: Magazine, row: RowNumber, text: RowText }
+// `is_readable` says which of the text's bytes passed parity, and so tells a space that was sent
+// from one that stands for a damaged byte.
+pub data Packet {
+  magazine: Magazine,
+  row: RowNumber,
+  text: RowText,
+  is_readable: [Bool; row_width],
+}
 
 // The packets that could be read, in the order they arrived, and how much couldn't be.
 pub data Reading { packets: List<Packet>, unreadable_packets: Int, trailing_bytes: Int }
@@ -68,6 +76,7 @@ spec fn is_read_from(packet: Packet, bytes: [u8]) -> Bool {
     and packet.magazine == bytes[0] % 128
     and packet.row == bytes[1] % 128
     and every at in 0..40 { packet.text.bytes[at] == shown_as(bytes[at + 2]) }
+    and every at in 0..40 { packet.is_readable[at] == passes_parity(bytes[at + 2]) }
 }
 
 // Returns none if the address is damaged, since a guess could put the row on the wrong page.
@@ -80,6 +89,7 @@ fn read_packet(bytes: [u8]) -> Packet? {
     magazine: try value_of(bytes[0]),
     row: try value_of(bytes[1]),
     text: read_text(bytes[address_size..]),
+    is_readable: arrays.filled_by(at => value_of(bytes[address_size + at]) is not none),
   }
 }
 

@@ -80,7 +80,7 @@ pub fn decode(capture_id: Int, content: [u8]) -> Records {
   prove every page_number in 1..headers.size + 1 {
     every at in 0..stream.size {
       if ends_up_on(stream, at, page_number) {
-        assembled.pages[page_number - 1].rows.get(stream[at].row) == stream[at].text
+        assembled.pages[page_number - 1].rows.get(stream[at].row) == stream[at]
       }
     }
   }
@@ -113,7 +113,9 @@ spec fn has_distinct_keys(rows: [RowRecord]) -> Bool {
 }
 
 spec fn is_on(row: RowRecord, pages: [Page]) -> Bool {
-  1 <= row.page_number <= pages.size and pages[row.page_number - 1].rows.get(row.number) == row.text
+  1 <= row.page_number <= pages.size
+    and pages[row.page_number - 1].rows.get(row.number) is some(packet)
+    and packet.text == row.text
 }
 
 spec fn has_row(rows: [RowRecord], page_number: Int, number: Int) -> Bool {
@@ -130,7 +132,7 @@ fn row_records(capture_id: Int, pages: [Page]) -> List<RowRecord> {
 
   var rows = List<RowRecord>()
   for index, page in pages {
-    for number, text in page.rows {
+    for number, packet in page.rows {
       invariant every row in rows {
         row.capture_id == capture_id
           and is_on(row, pages)
@@ -146,7 +148,7 @@ fn row_records(capture_id: Int, pages: [Page]) -> List<RowRecord> {
       invariant every each, _ in page.rows { _rest.has(each) or has_row(rows, index + 1, each) }
       invariant has_distinct_keys(rows)
 
-      rows.push(RowRecord { capture_id, page_number: index + 1, number, text })
+      rows.push(RowRecord { capture_id, page_number: index + 1, number, text: packet.text })
     }
   }
 
