@@ -16,3 +16,13 @@ pub fn damaged(take bytes: List<u8>, at: Int) -> List<u8> {
   bytes[at] ^= 1
   bytes
 }
+
+// Like `packet`, but each ~ is a byte that fails its parity check.
+pub fn noisy(magazine: u8, row: u8, text: Str) -> List<u8> {
+  var bytes = packet(magazine, row, text)
+  for at, byte in text.bytes {
+    if byte == '~' { bytes = damaged(bytes, at + 2) }
+  }
+
+  bytes
+}
