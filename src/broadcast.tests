@@ -26,3 +26,26 @@ pub fn noisy(magazine: u8, row: u8, text: Str) -> List<u8> {
 
   bytes
 }
+
+// Packets as their magazine, their row and the text that `noisy` takes.
+pub type Script = List<(u8, u8, Text)>
+
+pub fn capture_of(script: Script) -> List<u8> {
+  script.flat_map(((magazine, row, text)) => noisy(magazine, row, text))
+}
+
+// Three pages in two magazines. One is shown four times, once with a damaged label.
+pub const repeats: Script = [
+  (2, 0, "P101"),
+  (1, 0, "P102 19:00"),
+  (1, 1, "R~in"),
+  (2, 1, "Draw"),
+  (1, 0, "P101 19:01"),
+  (1, 1, "News"),
+  (1, 0, "P102 19:02"),
+  (1, 1, "~~in"),
+  (1, 0, "P1~2 19:03"),
+  (1, 1, "Snow"),
+  (1, 0, "P102 19:04"),
+  (1, 1, "~ai~"),
+]

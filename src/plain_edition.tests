@@ -1,6 +1,7 @@
 // A slow, plain model of an edition. It's written from the rules in README.md, and calls nothing of
 // the program's. A row is its text, with a ~ for each byte that fails its parity check.
-import ./broadcast { padded }
+import random
+import ./broadcast { Script, padded }
 
 pub data Row { text: Text, copies: Int, used: Int, lost: Int }
 
@@ -24,4 +25,58 @@ pub fn mended(copies: [Text]) -> Row {
     used: remaining.size,
     lost: found.count(bytes => bytes.is_empty()),
   }
+}
+
+pub data Page { magazine: Int, label: Text, sources: List<Int>, rows: List<(Int, Row)> }
+pub data Edition { pages: List<Page>, unlabeled: Int }
+
+data Showing { number: Int, magazine: Int, label: Text, packets: Script }
+
+fn showings_in(script: Script, from: Int, to: Int) -> List<Showing> {
+  var showings = List<Showing>()
+  for at, (magazine, row, text) in script {
+    if row != 0 { continue }
+    later = script[at + 1..].filter(each => each.0 == magazine)
+    showings.push(Showing {
+      number: showings.size + 1,
+      magazine,
+      label: padded(text.replace("\u{7}", " "))[from - 1..to],
+      packets: [script[at]] + later[..later.find_where(each => each.1 == 0) else later.size],
+    })
+  }
+
+  showings
+}
+
+pub fn edition(script: Script, from: Int, to: Int) -> Edition {
+  showings = showings_in(script, from, to)
+  labeled = showings.filter(showing => not showing.label.contains("~"))
+  var pages = List<Page>()
+  for (magazine, label) in Set.of(labeled.map(each => (each.magazine, each.label)))
+      .keys()
+      .sorted() {
+    own = labeled.filter(showing => showing.magazine == magazine and showing.label == label)
+    var rows = List<(Int, Row)>()
+    for number in 0..128 {
+      copies = own.filter_map(showing => showing.packets.last_where(each => each.1 == number)?.2)
+      if copies.size >= own.size - copies.size { rows.push((number, mended(copies))) }
+    }
+
+    pages.push(Page { magazine, label, sources: own.map(showing => showing.number), rows })
+  }
+
+  Edition { pages, unlabeled: showings.size - labeled.size }
+}
+
+// Draws a broadcast with so few magazines, rows and characters that they often meet. A generated
+// list is usually too short to show a page three times.
+pub fn draw_script(edit rng: random.Rng) -> Script {
+  var script = List<(u8, u8, Text)>()
+  for _ in 0..rng.below(60) {
+    (magazine, row) = ([2, 2, 10][rng.below(3)], [0, 0, 1, 1, 2, 127][rng.below(6)])
+    text = List.filled_by(3, _ => "aaaaaB \u{7}~~".bytes[rng.below(10)]).utf8_lossy()
+    script.push((u8(magazine), u8(row), text))
+  }
+
+  script
 }
