@@ -54,6 +54,24 @@ there was of a last packet that was cut short.
 was a header, nothing closes the page before it in that magazine. The next page's rows then join
 that page, and can replace its rows.
 
+## Editions
+The broadcast repeats its pages, and each of a capture's pages is one *showing*. An *edition* has each
+real page once, mended from its showings. You say which places in a header tell pages apart, with
+1 ≤ `from` ≤ `to` ≤ 40, and a showing's *label* is those characters, untrimmed.
+
+A byte is *readable* if it passes parity, and a readable control code counts as a space that was sent.
+A showing with an unreadable byte in its label is left out, and counted in `unlabeled`. Those with the
+same magazine and label make one page, and pages are numbered from 1, by magazine and then by label in
+ASCII order. A page has each row that at least half of its showings have.
+
+A row's *copies* are that row in each showing that has it. Each row, the header too, is mended so:
+1. At each of the forty places, from the left, the commonest readable character among the remaining
+   copies wins. A tie goes to the latest showing. Copies with another readable character drop out.
+2. The text is made only from the copies that remain, which `used` counts. Where none of them is
+   readable it has a space, and `lost` counts those places.
+
+**Rows are mended separately, so a page that changed may mix rows from different times.**
+
 ## Routes
 | Route | What it does |
 |-|-|
@@ -62,7 +80,9 @@ that page, and can replace its rows.
 | `GET /captures/:id/pages` | Each page's number, magazine and header. `?magazine=1` keeps to one magazine |
 | `GET /captures/:id/pages/:number` | A page with its rows |
 | `GET /captures/:id/pages.csv` | Every row, as `page,magazine,row,text`. It adds `'` marks, so for the exact forty characters add `?exact=true` |
-| `DELETE /captures/:id` | Deletes a capture and its pages |
+| `POST /captures/:id/edition` | Takes `{"from": 1, "to": 4}`, and answers 202. It replaces the capture's edition, even under a used `idempotency-key` |
+| `GET /captures/:id/edition` | Its `from`, `to` and `status`, which is `waiting`, and then `ready`, with the counts `pages` and `unlabeled` |
+| `DELETE /captures/:id` | Deletes a capture, its pages and its edition |
 | `POST /accounts`, `POST /accounts/:id/token` | Staff add an `archivist` or `staff` account, and replace its token |
 | `GET /accounts` | Staff list every account's `id`, `name`, `role` and `has_token`, which says whether a token that was issued for it still works |
 | `DELETE /accounts/:id/token` | Staff end an account's token. It keeps its captures, and a new token opens it again |

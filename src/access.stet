@@ -80,6 +80,27 @@ PageRows is tables.OfMember {
   member_column = "archivist_id"
 }
 
+pub type Editions {}
+
+Editions is tables.OfMember {
+  name = "edition"
+  member_column = "archivist_id"
+}
+
+pub type EditionPages {}
+
+EditionPages is tables.OfMember {
+  name = "edition_page"
+  member_column = "archivist_id"
+}
+
+pub type EditionRows {}
+
+EditionRows is tables.OfMember {
+  name = "edition_row"
+  member_column = "archivist_id"
+}
+
 pub type UploadKeys {}
 
 UploadKeys is tables.OfMember {
@@ -134,4 +155,15 @@ pub fn pages_to_save(archivist: auth.Owner) -> sql.Writable<Pages> { Pages.writa
 
 pub fn page_rows_to_save(archivist: auth.Owner) -> sql.Writable<PageRows> {
   PageRows.writable(archivist)
+}
+
+pub fn editions(archivist: auth.Owner) -> sql.Writable<Editions> { Editions.writable(archivist) }
+
+// package.stet keeps these two for the job that makes an edition.
+pub fn edition_pages_to_save(archivist: auth.Owner) -> sql.Writable<EditionPages> {
+  EditionPages.writable(archivist)
+}
+
+pub fn edition_rows_to_save(archivist: auth.Owner) -> sql.Writable<EditionRows> {
+  EditionRows.writable(archivist)
 }

@@ -1,4 +1,5 @@
 // Gathers a capture's showings into an edition, which has each real page once.
+import json { Json }
 import ./assembly
 import ./mending { Mended }
 import ./packets { Magazine, Packet, RowNumber, header_row, row_width }
@@ -8,6 +9,7 @@ type Showing = assembly.Page
 // The first and last places in a header that tell pages apart, counted from 1.
 pub type Place = Int where 1 <= it <= row_width
 pub data Places { from: Place, to: Place } where from <= to
+pub Places is Json
 
 pub data Row { number: RowNumber, mended: Mended }
 

@@ -153,5 +153,47 @@ pub Migrations is db.Schema {
           primary key (archivist_id, key_hash))
         """,
     ),
+
+    // An edition is waiting until it has its counts. Until then, the pages and rows in the other
+    // two tables may be those of one that it replaced.
+    db.step(
+      "create_edition",
+      """
+        create table edition (
+          archivist_id bigint not null,
+          capture_id bigint not null,
+          from_place smallint not null,
+          to_place smallint not null,
+          pages bigint,
+          unlabeled bigint,
+          primary key (archivist_id, capture_id),
+          constraint counted_when_ready check (num_nulls(pages, unlabeled) in (0, 2)),
+          constraint edition_of_own_capture foreign key (archivist_id, capture_id)
+            references capture (archivist_id, id) on delete cascade);
+        create table edition_page (
+          archivist_id bigint not null,
+          capture_id bigint not null,
+          number integer not null,
+          magazine smallint not null,
+          label text not null,
+          sources integer[] not null,
+          showings integer not null generated always as (cardinality(sources)) stored,
+          primary key (capture_id, number),
+          constraint edition_page_in_own_capture foreign key (archivist_id, capture_id)
+            references capture (archivist_id, id) on delete cascade);
+        create table edition_row (
+          archivist_id bigint not null,
+          capture_id bigint not null,
+          page_number integer not null,
+          number smallint not null,
+          text text not null constraint forty_characters check (char_length(text) = 40),
+          copies integer not null,
+          used integer not null,
+          lost smallint not null,
+          primary key (capture_id, page_number, number),
+          constraint edition_row_in_own_capture foreign key (archivist_id, capture_id)
+            references capture (archivist_id, id) on delete cascade)
+        """,
+    ),
   ]
 }

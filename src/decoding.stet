@@ -54,7 +54,7 @@ fn decode_and_save(archivist: Owner, job: jobs.Job<ToDecode>) {
 }
 
 // Returns none if the capture has been deleted.
-fn content_of(archivist: Owner, capture_id: Int) -> List<u8>? {
+pub fn content_of(archivist: Owner, capture_id: Int) -> List<u8>? {
   db.one<List<u8>>("select content from {access.captures(archivist)} where id = {capture_id}")
 }
 

@@ -17,6 +17,8 @@ import ./captures
 import ./database
 import ./decoding
 import ./downloads
+import ./edition_job
+import ./editions
 import ./pages
 import ./turns
 
@@ -41,7 +43,9 @@ fn add_routes(edit router: http.Router<Bearer>) {
   captures.add_routes(edit router)
   pages.add_routes(edit router)
   downloads.add_routes(edit router)
+  editions.add_routes(edit router)
   router.background(decoding.run)
+  router.background(edition_job.run)
   router.health("/healthz", () => true)
 }
 

@@ -15,7 +15,7 @@ import server/scenarios {
 import server/test_db
 import server/two_worlds
 import ./access
-import ./broadcast { damaged, packet, padded }
+import ./broadcast { Script, capture_of, damaged, packet, padded, repeats }
 
 with scenarios
 
@@ -1117,6 +1117,9 @@ fn set_up_archivist(name: Str) -> Customer {
   }
 
   _ = archivist.get("/captures/{ids[0]}/pages/1")
+
+  // The test would take a smaller place for a capture's id.
+  for id in ids { _ = make_edition(archivist, id, 20 + name.size, 40) }
   Customer { people: [archivist], staff: [admin()], staff_only: ["/accounts/*"] }
 }
 
@@ -1174,9 +1177,13 @@ test "nobody else can tell that an archivist has a capture, except by the id of 
       (ann, bo) = (add_archivist("ann"), add_archivist("bo"))
       _ = upload_and_wait(bo, evening())
       _ = worlds.secretly(owner: ann, outsiders: [bo, admin(), anonymous()], () => {
-        ann.get("/captures/{upload_and_wait(ann, evening())}")
+        id = upload_and_wait(ann, evening())
+        _ = make_edition(ann, id)
+        ann.get("/captures/{id}")
       })
 
+      for outsider in [bo, admin()] { _ = [1, 2].map(id => ask_for_edition(outsider, id)) }
+      wait(5s)
       worlds.also_get(["/captures?limit=1", "/captures/2/pages?magazine=1"])
     },
     except: ["POST /captures"],
@@ -1205,6 +1212,8 @@ test "no reply depends on what's in someone else's capture, or on its name or it
     // Bo sends what Ann did in one world, and so would meet any check for duplicates.
     _ = upload(bo.with_header("idempotency-key", "mine"), evening())
     wait(1m)
+    for client in [ann, bo, admin()] { _ = [1, 2].map(id => ask_for_edition(client, id)) }
+    wait(5s)
     worlds.also_get(["/captures/1/pages?magazine=9", "/captures/2/pages?magazine=9"])
   })
 }
@@ -1213,4 +1222,113 @@ test "no reply depends on what's in someone else's capture, or on its name or it
 test "each route keeps archivists apart" {
   set_time_limit(5m)
   access_test.run(with_server, set_up_archivist)
+}
+
+// ## Editions
+
+fn ask_for_edition(client: TestClient, id: Int, from: Int = 1, to: Int = 4) -> Reply {
+  client.post("/captures/{id}/edition", json.object().put("from", from).put("to", to).finish())
+}
+
+// Returns its `from`, `to`, `pages` and `unlabeled`.
+fn wait_for_edition(client: TestClient, id: Int) -> List<Int> {
+  path = "/captures/{id}/edition"
+  expect becomes_true(10m, () => client.get(path).text_at("status") == "ready")
+  summary = client.get(path)
+  ["from", "to", "pages", "unlabeled"].map(field => summary.int_at(field))
+}
+
+fn make_edition(client: TestClient, id: Int, from: Int = 1, to: Int = 4) -> List<Int> {
+  expect ask_for_edition(client, id, from, to).status() == 202
+  wait_for_edition(client, id)
+}
+
+// Her capture's id is 1.
+fn ann_with(script: Script) -> TestClient {
+  ann = add_archivist("ann")
+  expect upload_and_wait(ann, capture_of(script)) == 1
+  ann
+}
+
+test "an edition is made in the background, and leaves its capture as it was" {
+  with_server(() => {
+    ann = ann_with(repeats)
+    own = ["", "/pages", "/pages/2", "/pages.csv"].map(route => "/captures/1{route}")
+    before = own.map(path => copy ann.get(path).body)
+    expect ann.get("/captures/1/edition").status() == 404
+
+    // The lock stops the job in the middle of its save.
+    while_holding("lock table edition_row", () => {
+      waiting = `{"from":1,"to":4,"status":"waiting"}`
+      accepted = ask_for_edition(ann, 1)
+      expect accepted.status() == 202 and accepted.body == waiting
+      wait(5s)
+      expect ann.get("/captures/1/edition").body == waiting
+      expect own.map(path => copy ann.get(path).body) == before
+    })
+
+    expect wait_for_edition(ann, 1) == [1, 4, 3, 1]
+    expect own.map(path => copy ann.get(path).body) == before
+    expect ann.get("/captures/1").int_at("pages") == 6
+  })
+}
+
+test "places that aren't a stretch of a header get 400, and leave the edition as it was" {
+  with_server(() => {
+    ann = ann_with(repeats)
+    _ = make_edition(ann, 1)
+    for body in [
+      `{"from":0,"to":4}`,
+      `{"from":5,"to":4}`,
+      `{"from":1,"to":41}`,
+      `{"from":1}`,
+      `{"to":4}`,
+      `{"from":1.5,"to":4}`,
+      `{"from":"1","to":4}`,
+      `{"from":null,"to":4}`,
+      `[1,4]`,
+      "",
+    ] {
+      expect ann.post("/captures/1/edition", body).status() == 400
+      expect ann.get("/captures/1/edition").body
+        == `{"from":1,"to":4,"status":"ready","pages":3,"unlabeled":1}`
+    }
+
+    expect make_edition(ann, 1, 40, 40) == [40, 40, 2, 0]
+  })
+}
+
+test "a capture that's still waiting can't have an edition" {
+  waiting: Sql = "insert into capture (archivist_id, file_name, content) values (1, 'a', '')"
+  test_db.run(main, database.Migrations.steps, inserts: [waiting], () => {
+    expect outcome(ask_for_edition(admin(), 1)) == "409 not_decoded"
+    expect admin().get("/captures/1/edition").status() == 404
+  })
+}
+
+test "each request replaces the edition, even under a used key" {
+  with_server(() => {
+    ann = ann_with(repeats)
+    keyed = with_key(ann, :monday)
+    expect make_edition(keyed, 1) == [1, 4, 3, 1]
+    expect make_edition(keyed, 1, 1, 2) == [1, 2, 2, 0]
+    expect make_edition(keyed, 1) == [1, 4, 3, 1]
+    expect ask_for_edition(keyed, 1).text_at("status") == "waiting"
+    expect wait_for_edition(ann, 1) == [1, 4, 3, 1]
+    expect count_of("select count(*) from edition_page") == 3
+  })
+}
+
+test "deleting a capture deletes its edition, and no other" {
+  with_server(() => {
+    ann = ann_with(repeats)
+    kept = upload_and_wait(ann, packet(1, 0, "KEPT"))
+    for id in [1, kept] { _ = make_edition(ann, id) }
+    expect ann.delete("/captures/1").status() == 204
+    expect ann.get("/captures/1/edition").status() == 404
+      and ask_for_edition(ann, 1).status() == 404
+    expect count_of("select capture_id from edition") == kept
+    expect count_of("select capture_id from edition_page") == kept
+    expect count_of("select capture_id from edition_row") == kept
+  })
 }

@@ -1,9 +1,11 @@
 // Mends a row from its copies, which come in the order of their showings. A page may change between
 // two showings, so one version of the row is chosen first, and only its copies are used.
+import sql { Row }
 import ./packets { Packet, RowText, row_width }
 
 // `lost` counts the places where none of the copies that were used is readable.
 pub data Mended { text: RowText, copies: Int, used: Int, lost: Int }
+pub Mended is Row
 
 type Place = Int where 0 <= it < row_width
 

@@ -1,0 +1,96 @@
+// The background job that makes an edition. Each request adds one, in its own transaction, and jobs
+// may overlap or run in any order. An edition depends only on its capture and its places, so a job
+// is wanted just while that capture's edition is waiting with those places.
+import cores
+import error
+import json { Json }
+import sql
+import server/auth { Owner }
+import server/db { Tx }
+import server/jobs
+import server/jobs_sql
+import ./access { Editions }
+import ./collation { Places }
+import ./decoding
+import ./edition_records { Records }
+
+data ToMake { capture_id: Int, places: Places }
+ToMake is Json { is_saved = true }
+
+data EditionJobs {}
+
+EditionJobs is jobs_sql.Queue<Owner> {
+  name = "editions"
+  Value = ToMake
+}
+
+pub fn schedule(edit tx: Tx, archivist: Owner, capture_id: Int, places: Places) {
+  EditionJobs {}.add(edit tx, archivist, ToMake { capture_id, places })
+}
+
+pub fn run() {
+  // As with decoding, a failure is never the capture's fault, and a save may be slow.
+  options = jobs.Options {
+    give_up: :not_ever,
+    try_timeout: 30m,
+    max_concurrent: 2,
+    max_concurrent_per_owner: 1,
+  }
+
+  EditionJobs {}.run_calls(:exact, make_and_save, options)
+}
+
+fn waiting_for(archivist: Owner, job: ToMake) -> sql.Writable<Editions> {
+  access.editions(archivist).where("""
+    capture_id = {job.capture_id} and pages is null
+      and from_place = {job.places.from} and to_place = {job.places.to}
+    """)
+}
+
+fn make_and_save(archivist: Owner, job: jobs.Job<ToMake>) {
+  if db.one<Int>("select capture_id from {waiting_for(archivist, job.value)}") is none { return }
+  content = decoding.content_of(archivist, job.value.capture_id) else return
+
+  // The core's requests shouldn't have to wait for this.
+  made = cores.compute(() => Frozen.of(make(job.value, content)))
+    else fail error.unavailable("making the edition was canceled")
+  db.transaction(tx => save(archivist, edit tx, job.value, made))
+}
+
+fn make(job: ToMake, content: [u8]) -> Records {
+  edition_records.of(job.capture_id, collation.edition_of(content, job.places))
+}
+
+// Locks the capture, so that a deletion or another save waits for this one. Returns whether the job
+// is still wanted then.
+fn begin_save(archivist: Owner, edit tx: Tx, job: ToMake) -> Bool {
+  locked = tx.one<Int>(
+    "select id from {access.captures(archivist)} where id = {job.capture_id} for no key update"
+  )
+  locked is not none
+    and tx.one<Int>("select capture_id from {waiting_for(archivist, job)}") is not none
+}
+
+fn delete_last_pages(archivist: Owner, edit tx: Tx, capture_id: Int) {
+  tx.execute(
+    "delete from {access.edition_pages_to_save(archivist)} where capture_id = {capture_id}"
+  )
+  tx.execute("delete from {access.edition_rows_to_save(archivist)} where capture_id = {capture_id}")
+}
+
+// If other places were asked for during the save, this changes nothing. The edition is then still
+// waiting, so nobody reads these pages, and its own job replaces them.
+fn mark_ready(archivist: Owner, edit tx: Tx, job: ToMake, pages: Int, unlabeled: Int) {
+  tx.execute("update {waiting_for(archivist, job)} set pages = {pages}, unlabeled = {unlabeled}")
+}
+
+fn save(archivist: Owner, edit tx: Tx, job: ToMake, made: Records) {
+  if not begin_save(archivist, edit tx, job) { return }
+
+  delete_last_pages(archivist, edit tx, job.capture_id)
+  _ = tx.insert_all(access.edition_pages_to_save(archivist), made.pages)
+  _ = tx.insert_all(access.edition_rows_to_save(archivist), made.rows)
+
+  // This comes last because it locks the edition, which a new request would have to wait for.
+  mark_ready(archivist, edit tx, job, made.pages.size, made.unlabeled)
+}

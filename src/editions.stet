@@ -1,0 +1,55 @@
+// Asking for a capture's edition, and seeing whether it's ready.
+import error
+import json { Json }
+import sql { Row }
+import server/db { Tx }
+import server/http { Accepted, SignedIn }
+import server/row_ids { Id }
+import server/verbs { Verbs }
+import ./access { Bearer, Captures }
+import ./captures
+import ./collation { Places }
+import ./edition_job
+
+pub fn add_routes(edit router: http.Router<Bearer>) {
+  // A repeat has to replace any edition that was asked for in between.
+  router.change("POST /captures/:id/edition", ask, key: :ignored)
+  router.query("GET /captures/:id/edition", show)
+}
+
+type Status = waiting | ready
+Status is Row
+
+// The last two fields are none until it's ready.
+data Summary is Json, Row { from: Int, to: Int, status: Status, pages: Int?, unlabeled: Int? }
+
+fn show(caller: SignedIn<Bearer>, edit tx: Tx, id: Id<Captures>) -> Summary {
+  error.found(tx.one<Summary>("""
+    select from_place as "from", to_place as "to",
+      case when pages is null then 'waiting' else 'ready' end as status, pages, unlabeled
+    from {access.editions(caller.owner())} where capture_id = {id}
+    """))
+}
+
+// The last edition's pages are left for the job to delete, so this needn't wait for a save.
+fn ask(
+  caller: SignedIn<Bearer>,
+  edit tx: Tx,
+  id: Id<Captures>,
+  places: Places,
+) -> Accepted<Summary> {
+  // This lock holds off a deletion, and nothing else.
+  _ = error.found(
+    tx.one<Int>("select id from {access.captures(caller.owner())} where id = {id} for key share")
+  )
+  captures.check_decoded(caller, edit tx, id)
+
+  tx.execute("""
+    insert into {access.editions(caller.owner())} (capture_id, from_place, to_place)
+    values ({id}, {places.from}, {places.to})
+    on conflict (archivist_id, capture_id) do update
+    set from_place = {places.from}, to_place = {places.to}, pages = null, unlabeled = null
+    """)
+  edition_job.schedule(edit tx, caller.owner(), id.value, places)
+  Accepted(show(caller, edit tx, id))
+}
