@@ -82,13 +82,16 @@ A row's *copies* are that row in each showing that has it. Each row, the header 
 | `GET /captures/:id/pages.csv` | Every row, as `page,magazine,row,text`. It adds `'` marks, so for the exact forty characters add `?exact=true` |
 | `POST /captures/:id/edition` | Takes `{"from": 1, "to": 4}`, and answers 202. It replaces the capture's edition, even under a used `idempotency-key` |
 | `GET /captures/:id/edition` | Its `from`, `to` and `status`, which is `waiting`, and then `ready`, with the counts `pages` and `unlabeled` |
+| `GET /captures/:id/edition/pages` | Each edition page's `number`, `magazine`, `label` and count of `showings`. It takes `?magazine=1` too |
+| `GET /captures/:id/edition/pages/:number` | The same, with its `rows`, and its showings' page numbers as `sources` |
 | `DELETE /captures/:id` | Deletes a capture, its pages and its edition |
 | `POST /accounts`, `POST /accounts/:id/token` | Staff add an `archivist` or `staff` account, and replace its token |
 | `GET /accounts` | Staff list every account's `id`, `name`, `role` and `has_token`, which says whether a token that was issued for it still works |
 | `DELETE /accounts/:id/token` | Staff end an account's token. It keeps its captures, and a new token opens it again |
 | `GET /healthz` | Whether the server is up. Only this needs no token |
 
-A list takes `limit`, up to 100, and `after`, which is the last reply's `next`.
+A list takes `limit`, up to 100, and `after`, which is the last reply's `next`. An edition's pages get
+404 if none was asked for, and 409 `not_ready` while it's waiting.
 
 **Your requests to each `/captures` route run three at a time,** on each copy of the server, and the
 rest wait. After 20 seconds of that, an upload goes ahead anyway, and any other gets 503 `busy`.

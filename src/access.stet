@@ -159,6 +159,15 @@ pub fn page_rows_to_save(archivist: auth.Owner) -> sql.Writable<PageRows> {
 
 pub fn editions(archivist: auth.Owner) -> sql.Writable<Editions> { Editions.writable(archivist) }
 
+// Don't join these two to anything either.
+pub fn edition_pages(archivist: auth.Owner, capture_id: Int) -> sql.Rows<EditionPages> {
+  EditionPages.readable(archivist).where("capture_id = {capture_id}")
+}
+
+pub fn edition_rows(archivist: auth.Owner, capture_id: Int) -> sql.Rows<EditionRows> {
+  EditionRows.readable(archivist).where("capture_id = {capture_id}")
+}
+
 // package.stet keeps these two for the job that makes an edition.
 pub fn edition_pages_to_save(archivist: auth.Owner) -> sql.Writable<EditionPages> {
   EditionPages.writable(archivist)

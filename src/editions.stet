@@ -31,6 +31,13 @@ fn show(caller: SignedIn<Bearer>, edit tx: Tx, id: Id<Captures>) -> Summary {
     """))
 }
 
+// While it's waiting, any pages that are saved are those of an edition that it replaced.
+pub fn check_ready(caller: SignedIn<Bearer>, edit tx: Tx, id: Id<Captures>) {
+  if show(caller, edit tx, id).status is :waiting {
+    fail error.conflict("The edition hasn't been made yet.", code: "not_ready")
+  }
+}
+
 // The last edition's pages are left for the job to delete, so this needn't wait for a save.
 fn ask(
   caller: SignedIn<Bearer>,

@@ -18,6 +18,7 @@ import ./database
 import ./decoding
 import ./downloads
 import ./edition_job
+import ./edition_pages
 import ./editions
 import ./pages
 import ./turns
@@ -44,6 +45,7 @@ fn add_routes(edit router: http.Router<Bearer>) {
   pages.add_routes(edit router)
   downloads.add_routes(edit router)
   editions.add_routes(edit router)
+  edition_pages.add_routes(edit router)
   router.background(decoding.run)
   router.background(edition_job.run)
   router.health("/healthz", () => true)

@@ -1120,6 +1120,7 @@ fn set_up_archivist(name: Str) -> Customer {
 
   // The test would take a smaller place for a capture's id.
   for id in ids { _ = make_edition(archivist, id, 20 + name.size, 40) }
+  _ = archivist.get("/captures/{ids[0]}/edition/pages/1")
   Customer { people: [archivist], staff: [admin()], staff_only: ["/accounts/*"] }
 }
 
@@ -1330,5 +1331,112 @@ test "deleting a capture deletes its edition, and no other" {
     expect count_of("select capture_id from edition") == kept
     expect count_of("select capture_id from edition_page") == kept
     expect count_of("select capture_id from edition_row") == kept
+  })
+}
+
+fn headings_in(reply: Reply) -> List<Text> {
+  listed(reply, "items", ["number", "magazine", "label", "showings"])
+}
+
+fn mended_rows_in(page: Reply) -> List<Text> {
+  listed(page, "rows", ["number", "text", "copies", "used", "lost"])
+}
+
+test "an edition's pages are listed in order, a few at a time or by magazine" {
+  with_server(() => {
+    ann = ann_with(repeats)
+    for id in [1, upload_and_wait(ann, evening())] { _ = make_edition(ann, id) }
+    path = "/captures/1/edition/pages"
+    expect headings_in(ann.get(path)) == ["1 1 P101 1", "2 1 P102 3", "3 2 P101 1"]
+    expect headings_in(ann.get("{path}?magazine=2")) == ["3 2 P101 1"]
+
+    first = ann.get("{path}?limit=2")
+    expect headings_in(first) == ["1 1 P101 1", "2 1 P102 3"]
+    expect headings_in(ann.get("{path}?after={first.text_at("next")}")) == ["3 2 P101 1"]
+    expect ["magazine=128", "limit=101"].all(query => ann.get("{path}?{query}").status() == 400)
+  })
+}
+
+test "an edition's page has its mended rows and its sources" {
+  with_server(() => {
+    ann = ann_with(repeats)
+    for id in [1, upload_and_wait(ann, evening())] { _ = make_edition(ann, id) }
+    expect ann.get("/captures/1/edition/pages/2").body
+      == `{"number":2,"magazine":1,"label":"P102","showings":3,"rows":[`
+        + `{"number":0,"text":"P102 19:04                              ","copies":3,"used":1,"lost":0},`
+        + `{"number":1,"text":"Rain                                    ","copies":3,"used":3,"lost":0}`
+        + `],"sources":[2,4,6]}`
+    for number in [0, 4, Int.max_value()] {
+      expect ann.get("/captures/1/edition/pages/{number}").status() == 404
+    }
+  })
+}
+
+// The routes that read the first capture's edition pages.
+const edition_reads: [Str] = ["/captures/1/edition/pages", "/captures/1/edition/pages/1"]
+
+fn read_edition(client: TestClient) -> Set<Text> {
+  Set.of(edition_reads.map(path => outcome(client.get(path))))
+}
+
+test "only its archivist can ask for an edition or read it, and only once she has asked" {
+  with_server(() => {
+    (ann, bo) = (ann_with(repeats), add_archivist("bo"))
+    expect read_edition(ann) == Set.of(["404"])
+    for is_ready in [false, true] {
+      if is_ready { _ = make_edition(ann, 1) }
+      for stranger in [bo, admin()] {
+        expect ask_for_edition(stranger, 1, 1, 2).status() == 404
+        expect stranger.get("/captures/1/edition").status() == 404
+        expect read_edition(stranger) == Set.of(["404"])
+      }
+    }
+
+    expect wait_for_edition(ann, 1) == [1, 4, 3, 1] and read_edition(ann) == Set.of(["200"])
+  })
+}
+
+test "an edition that's replaced can't be read, and the last request stands, even through a crash" {
+  set_time_limit(5m)
+  (pause, crashes) = (each(0s, 5s), each(false, true))
+  with_server(() => {
+    ann = ann_with(repeats)
+    _ = make_edition(ann, 1)
+    while_holding("lock table edition_row in share mode", () => {
+      expect ask_for_edition(ann, 1, 2, 3).status() == 202
+      wait(pause)  // If there is one, that request's save is under way.
+      expect_within_a_second(202, () => ask_for_edition(ann, 1, 1, 2))
+      if crashes {
+        kill()
+        start([])
+      }
+
+      expect read_edition(ann) == Set.of(["409 not_ready"])
+    })
+
+    expect wait_for_edition(ann, 1) == [1, 2, 2, 0]
+    page = ann.get("/captures/1/edition/pages/1")
+    expect page.text_at("label") == "P1" and page.json_at("sources") == "[2,3,4,5,6]"
+    expect mended_rows_in(page)[1] == "1 {padded(" ain")} 5 2 1"
+  })
+}
+
+test "a capture that was decoded before there were editions can have one" {
+  // Its packets are P100, R~in, P100 and ~ain, where ~ is the byte ff.
+  saved: Sql = """
+    insert into capture (archivist_id, file_name, content) values (1, 'a', decode(
+      '0180d031b0b0' || repeat('20', 36) || '010152ffe96e' || repeat('20', 36) ||
+      '0180d031b0b0' || repeat('20', 36) || '0101ff61e96e' || repeat('20', 36), 'hex'));
+    insert into page (archivist_id, capture_id, number, magazine) values (1, 1, 1, 1), (1, 1, 2, 1);
+    insert into page_row (archivist_id, capture_id, page_number, number, text)
+    values (1, 1, 1, 0, rpad('P100', 40)), (1, 1, 1, 1, rpad('R in', 40)),
+      (1, 1, 2, 0, rpad('P100', 40)), (1, 1, 2, 1, rpad(' ain', 40));
+    update capture
+    set decoded_at = now(), pages = 2, discarded_rows = 0, unreadable_packets = 0, trailing_bytes = 0
+    """
+  test_db.run(main, database.Migrations.steps[..17], inserts: [saved], () => {
+    expect make_edition(admin(), 1) == [1, 4, 1, 0]
+    expect mended_rows_in(admin().get("/captures/1/edition/pages/1"))
+      == ["0 {padded("P100")} 2 2 0", "1 {padded("Rain")} 2 2 0"]
   })
 }

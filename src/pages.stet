@@ -18,7 +18,7 @@ pub fn add_routes(edit router: http.Router<Bearer>) {
 
 data ListedPage is Row { number: Int, magazine: Magazine }
 data Heading is Json { number: Int, magazine: Magazine, header: RowText }
-data Filter is http.Query { magazine: Magazine? = none }
+pub data Filter is http.Query { magazine: Magazine? = none }
 
 fn find_pages(
   caller: SignedIn<Bearer>,
