@@ -84,14 +84,15 @@ A row's *copies* are that row in each showing that has it. Each row, the header 
 | `GET /captures/:id/edition` | Its `from`, `to` and `status`, which is `waiting`, and then `ready`, with the counts `pages` and `unlabeled` |
 | `GET /captures/:id/edition/pages` | Each edition page's `number`, `magazine`, `label` and count of `showings`. It takes `?magazine=1` too |
 | `GET /captures/:id/edition/pages/:number` | The same, with its `rows`, and its showings' page numbers as `sources` |
+| `GET /captures/:id/edition/pages.csv` | Every mended row, as `page,magazine,label,row,text,copies,used,lost`. Labels and text get `'` marks, unless you add `?exact=true` |
 | `DELETE /captures/:id` | Deletes a capture, its pages and its edition |
 | `POST /accounts`, `POST /accounts/:id/token` | Staff add an `archivist` or `staff` account, and replace its token |
 | `GET /accounts` | Staff list every account's `id`, `name`, `role` and `has_token`, which says whether a token that was issued for it still works |
 | `DELETE /accounts/:id/token` | Staff end an account's token. It keeps its captures, and a new token opens it again |
 | `GET /healthz` | Whether the server is up. Only this needs no token |
 
-A list takes `limit`, up to 100, and `after`, which is the last reply's `next`. An edition's pages get
-404 if none was asked for, and 409 `not_ready` while it's waiting.
+A list takes `limit`, up to 100, and `after`, which is the last reply's `next`. An edition's pages and
+download get 404 if none was asked for, and 409 `not_ready` while it's waiting.
 
 **Your requests to each `/captures` route run three at a time,** on each copy of the server, and the
 rest wait. After 20 seconds of that, an upload goes ahead anyway, and any other gets 503 `busy`.

@@ -14,18 +14,18 @@ import ./captures
 import ./packets { Magazine, RowNumber, RowText }
 import ./records
 
+// The largest capture's rows are read in one stretch of about 100 ms, which on a slow or busy
+// machine passes the usual limit of 250 ms.
+pub const options = http.Options { priority: :low, cpu: 10s }
+
 pub fn add_routes(edit router: http.Router<Bearer>) {
-  // The largest capture's rows are read in one stretch of about 100 ms, which on a slow or busy
-  // machine passes the usual limit of 250 ms.
-  router.with(http.Options { priority: :low, cpu: 10s }, group => {
-    group.query("GET /captures/:id/pages.csv", download)
-  })
+  router.with(options, group => group.query("GET /captures/:id/pages.csv", download))
 }
 
 // A row such as "=====" would run as a formula in a spreadsheet, so it gets a ' in front. One may
 // also go inside a row, after a comma or a semicolon, where a spreadsheet that's set to another
 // separator would start a cell: "a;=b" becomes "a;'=b". The exact text has neither.
-data Wanted is http.Query { exact: Bool = false }
+pub data Wanted is http.Query { exact: Bool = false }
 
 data Line is Row { page: Int, row: RowNumber, text: RowText }
 
@@ -64,6 +64,13 @@ spec fn are_cells_of(cells: [Text], line: Line, magazines: [Magazine]) -> Bool {
     and cells[3] == line.text
 }
 
+// A large sheet would otherwise hold up the core's other requests.
+pub fn let_others_run(line_at: Int) {
+  if line_at % 1_000 == 0 and not tasks.yield_now() {
+    fail error.unavailable("the download was canceled")
+  }
+}
+
 fn sheet_of(lines: [Line], magazines: [Magazine], is_exact: Bool) -> csv.Writer {
   // After the heading, each line is written once, in order, and none is left out.
   claim before csv.Writer.write_row(_, cells) {
@@ -83,11 +90,7 @@ fn sheet_of(lines: [Line], magazines: [Magazine], is_exact: Bool) -> csv.Writer 
   sheet.write_row(["page", "magazine", "row", "text"])
   for at, line in lines {
     sheet.write_row(["{line.page}", "{magazines[line.page - 1]}", "{line.row}", line.text])
-
-    // A large sheet would otherwise hold up the core's other requests.
-    if at % 1_000 == 0 and not tasks.yield_now() {
-      fail error.unavailable("the download was canceled")
-    }
+    let_others_run(at)
   }
 
   sheet

@@ -17,6 +17,7 @@ import ./captures
 import ./database
 import ./decoding
 import ./downloads
+import ./edition_downloads
 import ./edition_job
 import ./edition_pages
 import ./editions
@@ -46,6 +47,7 @@ fn add_routes(edit router: http.Router<Bearer>) {
   downloads.add_routes(edit router)
   editions.add_routes(edit router)
   edition_pages.add_routes(edit router)
+  edition_downloads.add_routes(edit router)
   router.background(decoding.run)
   router.background(edition_job.run)
   router.health("/healthz", () => true)

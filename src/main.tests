@@ -16,6 +16,7 @@ import server/test_db
 import server/two_worlds
 import ./access
 import ./broadcast { Script, capture_of, damaged, packet, padded, repeats }
+import ./plain_edition
 
 with scenarios
 
@@ -1304,6 +1305,7 @@ test "a capture that's still waiting can't have an edition" {
   test_db.run(main, database.Migrations.steps, inserts: [waiting], () => {
     expect outcome(ask_for_edition(admin(), 1)) == "409 not_decoded"
     expect admin().get("/captures/1/edition").status() == 404
+    expect read_edition(admin()) == Set.of(["404"])
   })
 }
 
@@ -1373,7 +1375,9 @@ test "an edition's page has its mended rows and its sources" {
 }
 
 // The routes that read the first capture's edition pages.
-const edition_reads: [Str] = ["/captures/1/edition/pages", "/captures/1/edition/pages/1"]
+const edition_reads: [Str] = [
+  "/captures/1/edition/pages", "/captures/1/edition/pages/1", "/captures/1/edition/pages.csv",
+]
 
 fn read_edition(client: TestClient) -> Set<Text> {
   Set.of(edition_reads.map(path => outcome(client.get(path))))
@@ -1438,5 +1442,81 @@ test "a capture that was decoded before there were editions can have one" {
     expect make_edition(admin(), 1) == [1, 4, 1, 0]
     expect mended_rows_in(admin().get("/captures/1/edition/pages/1"))
       == ["0 {padded("P100")} 2 2 0", "1 {padded("Rain")} 2 2 0"]
+  })
+}
+
+test "an edition's download marks labels and text, unless it's exact" {
+  with_server(() => {
+    ann = ann_with([(1, 0, "=007"), (1, 1, "=1+~"), (1, 0, "=007"), (1, 1, "~1+1")])
+    _ = make_edition(ann, 1)
+    exact = ann.get("/captures/1/edition/pages.csv?exact=true")
+    expect exact.header("content-disposition").contains("capture-1-edition.csv")
+    expect csv.rows(exact.body, ',') == [
+      ["page", "magazine", "label", "row", "text", "copies", "used", "lost"],
+      ["1", "1", "=007", "0", padded("=007"), "2", "2", "0"],
+      ["1", "1", "=007", "1", padded("=1+1"), "2", "2", "0"],
+    ]
+    expect csv.rows(ann.get("/captures/1/edition/pages.csv").body, ',')[1..] == [
+      ["1", "1", "'=007", "0", "'" + padded("=007"), "2", "2", "0"],
+      ["1", "1", "'=007", "1", "'" + padded("=1+1"), "2", "2", "0"],
+    ]
+  })
+}
+
+test "labels and mended rows get the marks that the usual download gives, and are saved exactly" {
+  with_server(() => {
+    headers =
+      (marked_rows.map(((row, _)) => row) + Words.all.map(words => words.text)).map(padded).sorted()
+    ann = ann_with(headers.map(header => (u8(1), u8(0), header)))
+    _ = make_edition(ann, 1, 1, 40)
+    for query in ["", "?exact=true"] {
+      own = csv.rows(ann.get("/captures/1/pages.csv{query}").body, ',')[1..]
+      mended = csv.rows(ann.get("/captures/1/edition/pages.csv{query}").body, ',')[1..]
+      expect mended.map(line => (line[2], line[4])) == own.map(line => (line[3], line[3]))
+    }
+  })
+}
+
+test "an empty capture's edition has no pages" {
+  with_server(() => {
+    ann = ann_with([])
+    expect make_edition(ann, 1) == [1, 4, 0, 0]
+    expect headings_in(ann.get("/captures/1/edition/pages")).is_empty()
+    expect ann.get("/captures/1/edition/pages.csv?exact=true").body.lines()
+      == ["page,magazine,label,row,text,copies,used,lost"]
+  })
+}
+
+// Expects every route to show just this edition of the first capture.
+fn expect_edition(client: TestClient, script: Script, from: Int, to: Int) {
+  plain = plain_edition.edition(script, from, to)
+  expect wait_for_edition(client, 1) == [from, to, plain.pages.size, plain.unlabeled]
+
+  var headings = List<Text>(), lines = List<Text>()
+  for at, page in plain.pages {
+    heading = "{at + 1} {page.magazine} {page.label}"
+    rows =
+      page.rows.map(((number, row)) => "{number} {row.text} {row.copies} {row.used} {row.lost}")
+    shown = client.get("/captures/1/edition/pages/{at + 1}")
+    expect mended_rows_in(shown) == rows and shown.json_at("sources") == json.encode(page.sources)
+    headings.push("{heading} {page.sources.size}")
+    lines.append(rows.map(row => "{heading} {row}"))
+  }
+
+  expect headings_in(client.get("/captures/1/edition/pages")) == headings
+  sheet = csv.rows(client.get("/captures/1/edition/pages.csv?exact=true").body, ',')
+  expect sheet[1..].map(cells => cells.join(" ")) == lines
+}
+
+test "whatever is broadcast, each route shows the edition that the plain model makes" {
+  set_time_limit(5m)
+  var rng = random.new(each(1, 2, 3, 4, 5, 6))
+  script = plain_edition.draw_script(edit rng)
+  with_server(() => {
+    ann = ann_with(script)
+    for (from, to) in [(1, 2), (3, 3), (40, 40)] {
+      expect ask_for_edition(ann, 1, from, to).status() == 202
+      expect_edition(ann, script, from, to)
+    }
   })
 }
