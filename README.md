@@ -95,7 +95,8 @@ A list takes `limit`, up to 100, and `after`, which is the last reply's `next`. 
 download get 404 if none was asked for, and 409 `not_ready` while it's waiting.
 
 **Your requests to each `/captures` route run three at a time,** on each copy of the server, and the
-rest wait. After 20 seconds of that, an upload goes ahead anyway, and any other gets 503 `busy`.
+rest wait. Those that read pages, ask for an edition or delete a capture also run ten at a time in
+all. After 20 seconds of waiting, an upload goes ahead anyway, and any other gets 503 `busy`.
 
 **An upload with an `idempotency-key` header is safe to retry.** For a day after it's accepted, the key
 stands for that file, and nothing more is saved under it. The same bytes with the same file name get

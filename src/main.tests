@@ -1012,26 +1012,41 @@ test "deletions that wait for a capture to be saved don't hold up another archiv
 
 // The routes that are slow for a large capture, which are those that reach its pages. Each has the
 // statuses that it may give while that capture is being deleted.
-table Slow | method: Str | path: Str               | statuses: [Int] {
-  listing  | "GET"       | "/captures/1/pages"     | [200, 404]
-  page     | "GET"       | "/captures/1/pages/1"   | [200, 404]
-  download | "GET"       | "/captures/1/pages.csv" | [200, 404]
-  deletion | "DELETE"    | "/captures/1"           | [204, 404]
+table Slow         | method: Str | path: Str                       | statuses: [Int] {
+  listing          | "GET"       | "/captures/1/pages"             | [200, 404]
+  page             | "GET"       | "/captures/1/pages/1"           | [200, 404]
+  download         | "GET"       | "/captures/1/pages.csv"         | [200, 404]
+  deletion         | "DELETE"    | "/captures/1"                   | [204, 404]
+  edition_listing  | "GET"       | "/captures/1/edition/pages"     | [200, 404, 409]
+  edition_page     | "GET"       | "/captures/1/edition/pages/1"   | [200, 404, 409]
+  edition_download | "GET"       | "/captures/1/edition/pages.csv" | [200, 404, 409]
+  edition_request  | "POST"      | "/captures/1/edition"           | [202, 404]
 }
 
 test "however many of an archivist's requests are slow, others are served, and then so are they" {
   set_time_limit(5m)
-  routes = Slow.all.filter(_ => each(true, false))
+  uses_edition = each(true, false)
+  routes = Slow.all.filter(route => {
+    if route.path.contains("edition") { uses_edition } else { each(true, false) }
+  })
+
   with_server(() => {
     (ann, bo) = (add_archivist("ann"), add_archivist("bo"))
     expect [ann, bo].map(client => upload_and_wait(client, evening())) == [1, 2]
+    other = upload_and_wait(ann, evening())
+    _ = make_edition(ann, 1)
     _ = tasks.all(
-      () => while_holding("lock table page, page_row", () => wait(7s)),
+      () => while_holding("lock table page, page_row, edition_page, edition_row", () => wait(7s)),
       () => {
+        // Her two jobs are slow as well.
+        wait(100ms)
+        expect upload(ann, evening()).status() == 202
+          and ask_for_edition(ann, other).status() == 202
         wait(1s)
         tasks.map_index(routes.size * 20, at => {
           route = routes[at % routes.size]
-          expect route.statuses.has(ann.call(route.method, route.path, "").status())
+          body = if route.method == "POST" { `{"from":1,"to":2}` } else { "" }
+          expect route.statuses.has(ann.call(route.method, route.path, body).status())
         })
       },
       () => {
@@ -1043,6 +1058,7 @@ test "however many of an archivist's requests are slow, others are served, and t
 
         // Nor is she kept from her own quick routes.
         expect_within_a_second(200, () => ann.get("/captures/1"))
+        expect_within_a_second(200, () => ann.get("/captures/1/edition"))
       },
     )
   })
@@ -1518,5 +1534,40 @@ test "whatever is broadcast, each route shows the edition that the plain model m
       expect ask_for_edition(ann, 1, from, to).status() == 202
       expect_edition(ann, script, from, to)
     }
+  })
+}
+
+test "a request for an edition gives up after 20 seconds of waiting for its turn, unlike an upload" {
+  set_time_limit(5m)
+  (stuck_for, last) = each((19s, 202), (23s, 503))
+  with_server(() => {
+    ann = ann_with(repeats)
+    (_, statuses) = tasks.all(
+      () => while_holding("select from capture for update", () => wait(stuck_for)),
+      () => {
+        wait(1s)
+        tasks.map_index(4, _ => ask_for_edition(ann, 1).status())
+      },
+    )
+
+    expect statuses.sorted() == [202, 202, 202, last]
+  })
+}
+
+test "ten of an archivist's slow requests run at once, and the rest give up after 20 seconds" {
+  set_time_limit(5m)
+  routes = Slow.all.filter(route => route.method == "GET")
+  with_server(() => {
+    ann = ann_with(repeats)
+    _ = make_edition(ann, 1)
+    (_, statuses) = tasks.all(
+      () => while_holding("lock table page, edition_page", () => wait(23s)),
+      () => {
+        wait(1s)
+        tasks.map_index(routes.size * 4, at => ann.get(routes[at % routes.size].path).status())
+      },
+    )
+
+    expect statuses.sorted() == List.filled(10, 200) + List.filled(14, 503)
   })
 }

@@ -6,8 +6,21 @@ import server/http
 import server/slots
 import ./access { Bearer }
 
-const max_at_once = 3  // of the 14 connections that are for transactions
-const max_wait = 20s   // of the 30 that a request has
+// There are 14 connections for transactions, and an archivist's jobs may have two more of them.
+const max_for_each_route = 3
+const max_for_slow_routes = 10
+
+const max_wait = 20s  // of the 30 that a request has
+
+const upload: Str = "POST /captures"
+
+// These reach no pages. Any other route is taken to be slow.
+const quick_routes: [Str] = [
+  upload,
+  "GET /captures",
+  "GET /captures/:id",
+  "GET /captures/:id/edition",
+]
 
 pub data TakeTurns {}
 
@@ -23,11 +36,25 @@ pub TakeTurns is http.Order<Bearer> {
     if not pattern.starts_with("/captures") { return arrived.run(steps, route) }
     archivist = arrived.caller() else return arrived.run(steps, route)
 
-    queue = "{archivist.account_id} {route.method} {pattern}"
-    slots.run_when_free(queue, () => max_at_once, max_wait, () => arrived.run(steps, route)) else {
+    name = "{route.method} {pattern}"
+    in_turn(archivist.account_id, name, () => arrived.run(steps, route)) else {
       // An upload's file arrives during its turn, so those ahead of it may only be on a slow link.
-      if route.method == "POST" { return arrived.run(steps, route) }
+      if name == upload { return arrived.run(steps, route) }
       fail error.unavailable("the caller's other requests took too long", code: "busy")
     }
   }
+}
+
+// Returns none if the turn doesn't come in time.
+fn in_turn(
+  account_id: Str,
+  route: Str,
+  run: fn() -> http.Response fails error.Error,
+) -> http.Response? {
+  deadline = Clock.monotonic() + max_wait
+  try slots.run_when_free("{account_id} {route}", () => max_for_each_route, max_wait, () => {
+    if quick_routes.has(route) { return some(run()) }
+    time_left = deadline - Clock.monotonic()
+    slots.run_when_free("{account_id} slow", () => max_for_slow_routes, time_left, run)
+  })
 }
