@@ -1571,3 +1571,211 @@ test "ten of an archivist's slow requests run at once, and the rest give up afte
     expect statuses.sorted() == List.filled(10, 200) + List.filled(14, 503)
   })
 }
+
+fn run_sql(statement: Sql) {
+  with db.Pool = db.new_pool(), db.Db = test_db.of_scene() {
+    _ = db.execute(db.unchecked(statement)) catch e { panic("{e}") }
+  }
+}
+
+fn wait_for_jobs() {
+  expect becomes_true(1h, () => count_of("select count(*) from st_jobs") == 0)
+}
+
+// So a save fails if its places are 1 and 2.
+const refuse_short_labels: Sql =
+  "alter table edition_page add constraint refused check (char_length(label) <> 2)"
+
+test "an edition that's replaced during its save is never shown, however long the next one takes" {
+  set_time_limit(5m)
+  (from, to) = each((1, 4), (2, 2))  // Each differs from the next request in just one place.
+  test_db.run(main, database.Migrations.steps, inserts: [refuse_short_labels], () => {
+    ann = ann_with(repeats)
+    while_holding("lock table edition_row", () => {
+      expect ask_for_edition(ann, 1, from, to).status() == 202
+      wait(2s)
+      expect ask_for_edition(ann, 1, 1, 2).status() == 202
+    })
+
+    for _ in 0..5 {
+      wait(2s)
+      move_clock(24h)
+    }
+
+    expect count_of("select count(*) from edition_page") > 0
+    expect ann.get("/captures/1/edition").body == `{"from":1,"to":2,"status":"waiting"}`
+    expect read_edition(ann) == Set.of(["409 not_ready"])
+
+    run_sql("alter table edition_page drop constraint refused")
+    expect_edition(ann, repeats, 1, 2)
+  })
+}
+
+test "a job that's tried again after a later edition was made leaves that alone, and ends" {
+  set_time_limit(5m)
+  test_db.run(main, database.Migrations.steps, inserts: [refuse_short_labels], () => {
+    ann = ann_with(repeats)
+    expect ask_for_edition(ann, 1, 1, 2).status() == 202
+    expect becomes_true(1m, () => count_of("select max(tries) from st_jobs") >= 2)
+    _ = make_edition(ann, 1)
+
+    run_sql("alter table edition_page drop constraint refused")
+    wait_for_jobs()
+    expect_edition(ann, repeats, 1, 4)
+  })
+}
+
+// The test's transaction stands in for another copy of the server, whose save comes first.
+test "a job that waited for another's save leaves that edition alone" {
+  with_server(() => {
+    ann = ann_with(repeats)
+    _ = make_edition(ann, 1)
+    expect ask_for_edition(ann, 1, 1, 2).status() == 202
+    other_save: Sql = """
+      with locked as (select id from capture for no key update)
+      update edition set to_place = 4, pages = 3, unlabeled = 1
+      where capture_id in (select id from locked)
+      """
+    while_holding(other_save, () => wait(5s))
+    wait_for_jobs()
+    expect_edition(ann, repeats, 1, 4)
+  })
+}
+
+test "a slow save of an edition isn't begun again, and two requests for it make it once" {
+  set_time_limit(5m)
+  hold: Sql = """
+    create sequence visits;
+    create function hold() returns trigger language plpgsql
+    as 'begin perform nextval(''visits''), pg_advisory_xact_lock(1); return null; end';
+    create trigger held after insert on edition_row for each row execute function hold()
+    """
+  test_db.run(main, database.Migrations.steps, inserts: [hold], () => {
+    ann = ann_with([(1, 0, "P100")])
+    while_holding("select pg_advisory_xact_lock(1)", () => {
+      for _ in 0..2 { expect ask_for_edition(ann, 1).status() == 202 }
+      wait(25m)
+    })
+
+    wait_for_jobs()
+    expect wait_for_edition(ann, 1) == [1, 4, 1, 0]
+    expect count_of("select last_value from visits") == 1
+  })
+}
+
+test "whatever fails, the edition is whole, and is the last that was accepted" {
+  set_time_limit(5m)
+  with_server(() => {
+    ann = ann_with(repeats)
+    expect ask_for_edition(ann, 1).status() == 202
+    is_accepted = simulate(() => {
+      reply = ask_for_edition(ann, 1, 1, 2)
+      wait(2s)
+      reply.end is :status(202)
+    })
+
+    // A request whose reply was lost may have been saved.
+    wait_for_jobs()
+    to = ann.get("/captures/1/edition").int_at("to")
+    expect to == 2 or (to == 4 and not is_accepted)
+    expect_edition(ann, repeats, 1, to)
+  })
+}
+
+test "of requests that are sent at once, one stands, and a reader gets the old edition or a new one" {
+  set_time_limit(5m)
+  sheet = "/captures/1/edition/pages.csv"
+  with_server(() => {
+    ann = ann_with(repeats)
+    wholes = [2, 3, 4].map(to => {
+      _ = make_edition(ann, 1, 1, to)
+      copy ann.get(sheet).body
+    })
+
+    simulate(only: [], () => {
+      (statuses, seen) = tasks.all(
+        () => tasks.map([2, 3], to => ask_for_edition(ann, 1, 1, to).status()),
+        () => ann.get(sheet),
+      )
+      expect statuses == [202, 202]
+      expect outcome(seen) == "409 not_ready" or wholes.has(seen.body)
+    })
+
+    wait_for_jobs()
+    to = ann.get("/captures/1/edition").int_at("to")
+    expect to is 2 | 3 and ann.get(sheet).body == wholes[to - 2]
+  })
+}
+
+test "a reply is all of one edition, even if its rows are replaced between two of its reads" {
+  path = each("/captures/1/edition/pages/2", "/captures/1/edition/pages.csv")
+  replace_rows: Sql = """
+    do 'begin lock table edition_row; update edition_row set text = rpad(''next'', 40); end'
+    """
+  with_server(() => {
+    ann = ann_with(repeats)
+    _ = make_edition(ann, 1)
+    whole = ann.get(path)
+    (_, reply) = tasks.all(
+      () => while_holding(replace_rows, () => wait(2s)),
+      () => {
+        wait(1s)
+        ann.get(path)
+      },
+    )
+
+    expect reply.body == whole.body and ann.get(path).body != whole.body
+  })
+}
+
+fn expect_edition_is_gone(ann: TestClient) {
+  expect ann.get("/captures/1/edition").status() == 404 and read_edition(ann) == Set.of(["404"])
+  wait_for_jobs()
+  expect count_of("select count(*) from edition") == 0
+  expect count_of("select count(*) from edition_page") == 0
+  expect count_of("select count(*) from edition_row") == 0
+  expect make_edition(ann, upload_and_wait(ann, capture_of(repeats))) == [1, 4, 3, 1]
+}
+
+test "a capture that's deleted as its edition is asked for leaves nothing behind" {
+  set_time_limit(5m)
+  with_server(() => {
+    ann = ann_with(repeats)
+    simulate(only: [], () => {
+      expect ask_for_edition(ann, 1).status() == 202
+      (again, deletion) = tasks.all(() => ask_for_edition(ann, 1), () => ann.delete("/captures/1"))
+      expect again.status() is 202 | 404 and deletion.status() == 204
+    })
+
+    expect_edition_is_gone(ann)
+  })
+}
+
+test "a capture that's deleted during its edition's save leaves nothing behind" {
+  with_server(() => {
+    ann = ann_with(repeats)
+    _ = tasks.all(
+      () => while_holding("lock table edition_row", () => wait(5s)),
+      () => {
+        expect ask_for_edition(ann, 1).status() == 202
+        wait(2s)
+        expect ann.delete("/captures/1").status() == 204
+      },
+    )
+
+    expect_edition_is_gone(ann)
+  })
+}
+
+test "a request for an edition that waited for its capture's deletion gets 404" {
+  with_server(() => {
+    ann = ann_with(repeats)
+    _ = tasks.all(
+      () => while_holding("delete from capture", () => wait(2s)),
+      () => {
+        wait(1s)
+        expect ask_for_edition(ann, 1).status() == 404
+      },
+    )
+  })
+}
