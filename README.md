@@ -33,8 +33,10 @@ With the same `ADMIN_TOKEN` in another shell, add an archivist, and make a small
 **Stop the old build before you start one that migrates.** A build changes the database's tables as
 it starts, and the old one's requests can make that fail.
 
-**One archivist can store about 57 GB, or at worst 60.** The quota counts captures, and not bytes. They
-may keep 1,000, and the largest takes about 57 MB with its pages, or 60 if its text doesn't compress.
+**One archivist can store about 57 GB, or at worst 60, and about 70 more in editions.** The quota counts
+captures, and not bytes. They may keep 1,000, and the largest takes about 57 MB with its pages, or 60 if
+its text doesn't compress. Its edition takes about 70 MB if no page repeats. An edition that's replaced
+keeps its room until Postgres vacuums.
 
 ## The capture format
 A capture is a run of 42-byte packets. In every byte, the low seven bits are the value, and the top

@@ -5,6 +5,7 @@ import cores
 import error
 import json { Json }
 import sql
+import tasks
 import server/auth { Owner }
 import server/db { Tx }
 import server/jobs
@@ -29,10 +30,11 @@ pub fn schedule(edit tx: Tx, archivist: Owner, capture_id: Int, places: Places) 
 }
 
 pub fn run() {
-  // As with decoding, a failure is never the capture's fault, and a save may be slow.
+  // As with decoding, a failure is never the capture's fault, and a try may be slow.
   options = jobs.Options {
     give_up: :not_ever,
     try_timeout: 30m,
+    limits: tasks.Limits { cpu: :total(1m) },
     max_concurrent: 2,
     max_concurrent_per_owner: 1,
   }

@@ -15,7 +15,11 @@ import ./pages { Filter }
 
 pub fn add_routes(edit router: http.Router<Bearer>) {
   router.query("GET /captures/:id/edition/pages", list)
-  router.query("GET /captures/:id/edition/pages/:number", show)
+
+  // On a slow machine, a page with 238,095 sources comes near the usual limit of 250 ms.
+  router.with(http.Options { cpu: 10s }, group => {
+    group.query("GET /captures/:id/edition/pages/:number", show)
+  })
 }
 
 data Heading is Json, Row { number: Int, magazine: Magazine, label: Text, showings: Int }

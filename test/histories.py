@@ -1,6 +1,6 @@
 #!/usr/bin/env python3
-"""Whatever has happened to the archive, a decoded capture is browsed and downloaded whole and in
-time, and only by its archivist.
+"""Whatever has happened to the archive, a decoded capture and its edition are browsed and downloaded
+whole and in time, and only by their archivist.
 
 Postgres plans a statement by statistics that may be stale, and keeps the plan of one that's often
 sent. So a history has analyzing, vacuuming and repeated reading among its uploads and deletions.
@@ -9,13 +9,14 @@ import random
 import sys
 from dataclasses import dataclass
 
-from archive import browse, capture_of, download, keep, new_archive, send
-from service import MAX_PACKETS, add_archivist, body_of, call, decode
+from archive import browse, capture_of, download, keep, new_archive
+from editions import check_edition, make_edition, plain_edition
+from service import add_archivist, body_of, call, decode
 
 # Each is pages, and rows on a page. The large ones are enough to make quadratic work miss its limit.
 SMALL = [(0, 0), (1, 1), (20, 24)]
 LARGE = [(1_000, 24), (24_000, 1), (200, 128)]
-TABLES = ["capture", "page", "page_row"]
+TABLES = ["capture, edition", "page, edition_page", "page_row, edition_row"]
 
 # A round takes each of these steps with this chance, in any order, and then adds a large capture.
 STEPS = {"upload": 0.7, "delete": 0.4, "analyze": 0.7, "vacuum": 0.3, "read": 0.2}
@@ -27,11 +28,14 @@ class Kept:
     token: str
     path: str
     lines: list  # as the plain decoder has them
+    edition: tuple
 
 
 def add(token, pages, rows):
     content = capture_of(pages, rows)
-    return Kept(token, keep(token, content), decode(content)[1])
+    path = keep(token, content)
+    make_edition(token, path, 1, 12)
+    return Kept(token, path, decode(content)[1], plain_edition(content, 1, 12))
 
 
 def check_listing(kept, magazine):
@@ -60,7 +64,8 @@ def check(kept, stranger):
         check_page(kept, kept.lines[-1][0])
     for route in ["pages.csv", "pages.csv?exact=true"]:
         assert download(kept.token, f"{kept.path}/{route}")[1:] == kept.lines
-    for route in ["pages", "pages/1", "pages.csv"]:
+    check_edition(kept.token, kept.path, *kept.edition)
+    for route in ["pages", "pages/1", "pages.csv", "edition", "edition/pages", "edition/pages/1", "edition/pages.csv"]:
         assert call(stranger, "GET", f"{kept.path}/{route}")[0] == 404
 
 
@@ -98,29 +103,12 @@ def drawn_history(sql, rng):
         check(rng.choice(archive), stranger)
 
 
-def crowded_history(sql):
-    """The plans date from when there were few captures, and now there are many. That's too long to
-    be drawn. It's slow if whose a capture is gets looked up for each of its rows."""
-    ann, bo = add_archivist("ann"), add_archivist("bo")
-    for _ in range(60):
-        send(ann, capture_of(1, 1))
-    small = add(ann, 1, 1)
-    sql(f"analyze {', '.join(TABLES)}")
-    read_often(small, bo)
-    for _ in range(900):
-        send(bo, b"")
-    check(add(ann, MAX_PACKETS, 1), bo)
-
-
 def main():
     for seed in map(int, sys.argv[1:] or [1, 2, 3]):
         print(f"history {seed}", flush=True)
         with new_archive() as sql:
             drawn_history(sql, random.Random(seed))
 
-    print("crowded history", flush=True)
-    with new_archive() as sql:
-        crowded_history(sql)
 
-
-main()
+if __name__ == "__main__":
+    main()

@@ -1,14 +1,16 @@
 #!/usr/bin/env python3
-"""The largest capture still downloads, and is known when it's sent again, on a machine that's several
-times slower than this one.
+"""The largest capture still downloads, is known when it's sent again, and has its edition made and
+read, on a machine that's several times slower than this one.
 
 valgrind stands in for that machine. With no tool, all that it does is slow the server down."""
+import json
 import os
 import shutil
 from pathlib import Path
 
 from archive import capture_of, download, keep
-from service import add_archivist, body_of, decode, running, upload
+from editions import ask, make_edition, plain_edition, sheet_of
+from service import MAX_PACKETS, add_archivist, body_of, call, decode, running, upload, wait_until
 
 
 def main():
@@ -21,9 +23,17 @@ def main():
         ann = add_archivist("ann")
         capture = keep(ann, content)
         body_of(upload(ann, bytes(len(content)), key="big"), 202)
+        one_page = keep(ann, capture_of(1, rows=1) * MAX_PACKETS)
+        make_edition(ann, one_page, 1, 4)
     with running(under=["valgrind", "-q", "--tool=none"]):
         assert download(ann, f"{capture}/pages.csv")[1:] == decode(content)[1]
         assert b"already_done" in body_of(upload(ann, bytes(len(content)), key="big"), 409)
+
+        ask(ann, capture, 1, 12)
+        wait_until(lambda: json.loads(body_of(call(ann, "GET", f"{capture}/edition")))["status"] == "ready")
+        assert download(ann, f"{capture}/edition/pages.csv")[1:] == sheet_of(plain_edition(content, 1, 12)[1])
+        page = json.loads(body_of(call(ann, "GET", f"{one_page}/edition/pages/1")))
+        assert page["sources"] == list(range(1, MAX_PACKETS + 1))
 
 
 main()
