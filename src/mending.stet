@@ -9,37 +9,161 @@ pub Mended is Row
 
 type Place = Int where 0 <= it < row_width
 
+// The packet's character at that place, or none if it's unreadable.
+spec fn read_at(packet: Packet, place: Int) -> u8? {
+  if 0 <= place < 40 and packet.is_readable[place] { packet.text.bytes[place] } else { none }
+}
+
+spec fn votes_for(copies: [Packet], place: Int, character: u8) -> Int {
+  copies.count(packet => read_at(packet, place) == character)
+}
+
+// Whether the copy at `at` has a commonest character, and is the latest that does.
+spec fn decides(copies: [Packet], place: Int, at: Int) -> Bool {
+  0 <= at < copies.size
+    and read_at(copies[at], place) is some(own)
+    and every other in 0..copies.size {
+      if read_at(copies[other], place) is some(rival) {
+        votes_for(copies, place, rival) < votes_for(copies, place, own)
+          or (votes_for(copies, place, rival) == votes_for(copies, place, own) and other <= at)
+      }
+    }
+}
+
+spec fn wins(copies: [Packet], place: Int, character: u8) -> Bool {
+  any at in 0..copies.size {
+    decides(copies, place, at) and read_at(copies[at], place) == character
+  }
+}
+
+spec fn stays(packet: Packet, copies: [Packet], place: Int) -> Bool {
+  if read_at(packet, place) is some(character) { wins(copies, place, character) }
+}
+
+// The copies that remain after the first `places` places.
+spec fn remaining(copies: [Packet], places: Int) -> [Packet] {
+  if places <= 0 { return copies }
+  before = remaining(copies, places - 1)
+  before.filter(packet => stays(packet, before, places - 1))
+}
+
+spec fn agree(copies: [Packet], places: Int) -> Bool {
+  every one in copies {
+    every other in copies {
+      every place in 0..places {
+        if read_at(one, place) is some(a) and read_at(other, place) is some(b) { a == b }
+      }
+    }
+  }
+}
+
+spec fn is_lost(copies: [Packet], place: Int) -> Bool {
+  every packet in copies { read_at(packet, place) is none }
+}
+
+// Whether the text has every readable character of these copies, and a space everywhere else.
+spec fn is_made_from(text: [u8], copies: [Packet]) -> Bool {
+  text.size == 40 and every place in 0..40 {
+    (if is_lost(copies, place) { text[place] == ' ' }) and every packet in copies {
+      if read_at(packet, place) is some(sent) { text[place] == sent }
+    }
+  }
+}
+
+pub spec fn is_mended_from(row: Mended, copies: [Packet]) -> Bool {
+  used = remaining(copies, 40)
+  is_made_from(row.text.bytes, used)
+    and row.copies == copies.size
+    and row.used == used.size
+    and row.lost == range_list(0, 40).count(place => is_lost(used, place))
+}
+
 // Returns the commonest readable character at that place, and of tied ones, the latest.
 fn winner_at(copies: [Packet], place: Place) -> u8? {
+  claim match result {
+    some(character) => wins(copies, place, character)
+    none => is_lost(copies, place)
+  }
+
   var votes = [0; 128], winner: u8? = none, most = 0
-  for packet in copies {
+  spec var latest = 0
+  for at, packet in copies {
+    invariant every each in 0..128 { votes[each] == votes_for(copies[..at], place, u8(each)) }
+    invariant every each in 0..128 { votes[each] <= most }
+    invariant if winner is none { most == 0 and is_lost(copies[..at], place) }
+    invariant if winner is some(best) {
+      0 <= latest < at
+        and read_at(copies[latest], place) == best
+        and best < 128
+        and votes[best] == most
+    }
+
+    invariant every later in latest + 1..at {
+      if read_at(copies[later], place) is some(rival) { rival < 128 and votes[rival] < most }
+    }
+
     if not packet.is_readable[place] { continue }
     character = packet.text.bytes[place]
     votes[character] += 1
     if votes[character] >= most {
       winner = character
       most = votes[character]
+      spec latest = at
     }
   }
 
+  prove if winner is not none { decides(copies, place, latest) }
   winner
 }
 
+fn drop_losers(edit copies: List<Packet>, place: Place) {
+  claim identical(copies, (old copies).filter(packet => stays(packet, old copies, place)))
+  claim if (old copies).size > 0 { copies.size > 0 }
+  claim every packet in copies { (old copies).has(packet) }
+  claim every one in copies {
+    every other in copies {
+      if read_at(one, place) is some(a) and read_at(other, place) is some(b) { a == b }
+    }
+  }
+
+  winner = winner_at(copies, place) else return
+  copies.retain(packet => not packet.is_readable[place] or packet.text.bytes[place] == winner)
+}
+
 fn one_version(take copies: List<Packet>) -> List<Packet> {
+  claim identical(result, remaining(old copies, 40))
+  claim agree(result, 40) and every packet in result { (old copies).has(packet) }
+  claim if (old copies).size > 0 { result.size > 0 }
+
   for place in 0..row_width {
-    winner = winner_at(copies, place) else continue
-    copies.retain(packet => not packet.is_readable[place] or packet.text.bytes[place] == winner)
+    invariant identical(copies, remaining(old copies, place))
+    invariant agree(copies, place)
+    invariant every packet in copies { (old copies).has(packet) }
+    invariant if (old copies).size > 0 { copies.size > 0 }
+
+    drop_losers(edit copies, place)
   }
 
   copies
 }
 
-pub fn mend(take copies: List<Packet>) -> Mended {
-  count = copies.size
-  used = one_version(copies)
+// Returns the text, and how many of its places are lost.
+fn merge(copies: [Packet]) -> (RowText, Int) {
+  claim if agree(copies, 40) { is_made_from(result.0.bytes, copies) }
+  claim result.1 == range_list(0, 40).count(place => is_lost(copies, place))
+
   var text = "", lost = 0
   for place in 0..row_width {
-    match used.first_where(packet => packet.is_readable[place]) {
+    invariant text.size == place
+    invariant every done in 0..place {
+      if is_lost(copies, done) {
+        text.bytes[done] == ' '
+      } else {
+        any packet in copies { read_at(packet, done) == text.bytes[done] }
+      }
+    }
+
+    match copies.first_where(packet => packet.is_readable[place]) {
       some(packet) => text.push(packet.text.bytes[place])
       none => {
         text.push(' ')
@@ -48,5 +172,21 @@ pub fn mend(take copies: List<Packet>) -> Mended {
     }
   }
 
+  (text, lost)
+}
+
+pub fn mend(take copies: List<Packet>) -> Mended {
+  claim is_mended_from(result, old copies)
+
+  // Two versions are never spliced together: the text comes from some of the copies, and at least
+  // one, which don't contradict each other.
+  spec kept = remaining(old copies, 40)
+  claim is_made_from(result.text.bytes, kept) and agree(kept, 40)
+  claim every packet in kept { (old copies).has(packet) }
+  claim if (old copies).size > 0 { kept.size > 0 }
+
+  count = copies.size
+  used = one_version(copies)
+  (text, lost) = merge(used)
   Mended { text, copies: count, used: used.size, lost }
 }
