@@ -1,7 +1,7 @@
 // Gathers a capture's showings into an edition, which has each real page once.
 import json { Json }
 import ./assembly
-import ./mending { Mended }
+import ./mending { Mended, is_mended_from }
 import ./packets { Magazine, Packet, RowNumber, header_row, row_width }
 
 type Showing = assembly.Page
@@ -16,46 +16,161 @@ pub data Row { number: RowNumber, mended: Mended }
 // `sources` has its showings' page numbers in the capture, which count from 1.
 pub data Page { magazine: Magazine, label: Text, sources: List<Int>, rows: List<Row> }
 
-// The pages are in order of magazine and then label.
 pub data Edition { pages: List<Page>, unlabeled: Int }
+
+spec fn is_labeled(showing: Showing, places: Places) -> Bool {
+  showing.rows.get(0) is some(header)
+    and every place in places.from..places.to + 1 { header.is_readable[place - 1] }
+}
+
+spec fn has_label(showing: Showing, places: Places, label: [u8]) -> Bool {
+  is_labeled(showing, places)
+    and showing.rows.get(0) is some(header)
+    and label == header.text.bytes[places.from - 1..places.to]
+}
 
 // Returns none if any byte of it is unreadable.
 fn label_of(showing: Showing, places: Places) -> Text? {
+  claim (result is not none) == is_labeled(showing, places)
+  claim if result is some(label) { has_label(showing, places, label.bytes) }
+
   header = showing.rows[header_row]
   if header.is_readable[places.from - 1..places.to].has(false) { return none }
   copy header.text[places.from - 1..places.to]
 }
 
+spec fn copies_of(showings: [Showing], sources: [Int], number: Int) -> [Packet] {
+  sources.filter_map(source => showings.get(source - 1)?.rows.get(number))
+}
+
+// Whether these are just the rows that at least half of those showings have, in order, and each is
+// mended from its own copies.
+spec fn are_rows_of(rows: [Row], showings: [Showing], sources: [Int]) -> Bool {
+  every number in 0..128 {
+    (any row in rows { row.number == number })
+      == (copies_of(showings, sources, number).size * 2 >= sources.size)
+  }
+    and every row in rows {
+      is_mended_from(row.mended, copies_of(showings, sources, row.number))
+    }
+    and every at in 1..rows.size { rows[at - 1].number < rows[at].number }
+}
+
 fn mended_rows(showings: [Showing], sources: [Int]) -> List<Row> {
-  sent = sources.flat_map(source => showings[source - 1].rows.values())
+  claim are_rows_of(result, showings, sources)
+
   var rows = List<Row>()
-  for number, copies in sent.group_by(packet => packet.row) {
+  for number in 0..128 {
+    invariant every row in rows {
+      row.number < number and is_mended_from(row.mended, copies_of(showings, sources, row.number))
+    }
+
+    invariant every done in 0..number {
+      (any row in rows { row.number == done })
+        == (copies_of(showings, sources, done).size * 2 >= sources.size)
+    }
+
+    copies = sources.filter_map(source => showings[source - 1].rows.get(number))
+    prove identical(copies, copies_of(showings, sources, number))
     if copies.size * 2 >= sources.size { rows.push(Row { number, mended: mending.mend(copies) }) }
   }
 
-  rows.sort_by(row => row.number)
   rows
 }
 
-fn collate(showings: [Showing], places: Places) -> Edition {
+// Whether `sources` has only showings with this magazine and label, in order, and at least one.
+spec fn are_sources(
+  sources: [Int],
+  showings: [Showing],
+  places: Places,
+  magazine: Int,
+  label: [u8],
+) -> Bool {
+  sources.size > 0
+    and every source in sources {
+      1 <= source <= showings.size
+        and showings[source - 1].magazine == magazine
+        and has_label(showings[source - 1], places, label)
+    }
+    and every at in 1..sources.size { sources[at - 1] < sources[at] }
+}
+
+// Returns the sources for each magazine and label, and how many showings have no label.
+fn group(showings: [Showing], places: Places) -> (Map<(Magazine, Text), List<Int>>, Int) {
+  claim every key, sources in result.0 {
+    are_sources(sources, showings, places, key.0, key.1.bytes)
+  }
+
+  claim every at, showing in showings {
+    if is_labeled(showing, places) {
+      any _, sources in result.0 { sources.has(at + 1) }
+    }
+  }
+
+  claim result.1 == showings.count(showing => not is_labeled(showing, places))
+
   var groups = Map<(Magazine, Text), List<Int>>(), unlabeled = 0
   for at, showing in showings {
+    invariant every key, sources in groups {
+      are_sources(sources, showings, places, key.0, key.1.bytes)
+        and every source in sources { source <= at }
+    }
+
+    invariant every done in 0..at {
+      if is_labeled(showings[done], places) {
+        any _, sources in groups { sources.has(done + 1) }
+      }
+    }
+
     match label_of(showing, places) {
       some(label) => groups.get_or_insert((showing.magazine, label), []).push(at + 1)
       none => unlabeled += 1
     }
   }
 
-  var pages = List<Page>()
-  for (magazine, label), sources in groups {
-    pages.push(Page { magazine, label, sources, rows: mended_rows(showings, sources) })
-  }
-
-  pages.sort_by(page => (page.magazine, page.label[..]))
-  Edition { pages, unlabeled }
+  (groups, unlabeled)
 }
 
 // This starts again from the capture's bytes, since its saved rows don't say which were unreadable.
 pub fn edition_of(content: [u8], places: Places) -> Edition {
-  collate(assembly.assemble(packets.read(content).packets).pages, places)
+  spec showings = assembly.assemble(packets.read(content).packets).pages
+  claim every page in result.pages {
+    are_sources(page.sources, showings, places, page.magazine, page.label.bytes)
+      and are_rows_of(page.rows, showings, page.sources)
+  }
+
+  claim every later, page in result.pages {
+    every earlier in result.pages[..later] {
+      (earlier.magazine, earlier.label) < (page.magazine, page.label)
+    }
+  }
+
+  // No showing is lost, and none is used twice.
+  claim every at, showing in showings {
+    is_labeled(showing, places) == any page in result.pages { page.sources.has(at + 1) }
+  }
+
+  claim every later, page in result.pages {
+    every earlier in result.pages[..later] {
+      every source in page.sources { not earlier.sources.has(source) }
+    }
+  }
+
+  claim result.unlabeled == showings.count(showing => not is_labeled(showing, places))
+
+  assembled = assembly.assemble(packets.read(content).packets)
+  (groups, unlabeled) = group(assembled.pages, places)
+  names = groups.keys().sorted()
+  pages = names.map(((magazine, label)) => {
+    sources = groups[(magazine, label)]
+    Page { magazine, label, sources, rows: mended_rows(assembled.pages, sources) }
+  })
+
+  prove every name, _ in groups { names.has(name) }
+  prove every at, name in names { pages[at].sources == groups[name] }
+  prove every _, sources in groups {
+    any page in pages { page.sources == sources }
+  }
+
+  Edition { pages, unlabeled }
 }

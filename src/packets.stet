@@ -6,7 +6,7 @@ pub const row_width = 40
 const address_size = 2
 pub const packet_size = address_size + row_width
 
-type SevenBits = Int where 0 <= it <= 127
+pub type SevenBits = Int where 0 <= it <= 127
 
 pub type Magazine = SevenBits
 pub type RowNumber = SevenBits
