@@ -133,7 +133,7 @@ These hold for every call that returns.
 
 Of decoding:
 - The packets are the capture's whole ones whose addresses pass parity, in order, and the rest is
-  counted.
+  counted. A byte is taken as readable just if it passes parity.
 - Each row is forty characters. Each is its own byte's character, or a space if that byte fails its
   parity check or is a control code.
 - Each header opens one page in its magazine. That page has the last copy of each row sent in that
@@ -152,6 +152,24 @@ Of reading:
 - No route reads pages or rows until it has looked their capture up as the caller's, in the same
   snapshot, and found it decoded.
 
+Of an edition:
+- Each row is mended by the two steps above, with its three counts. Its text comes from at least one
+  of its copies, and those that are used never contradict each other where they're readable.
+- A page has just the rows that at least half of its showings have, in order, and each is mended from
+  that row in those showings.
+- Each showing with a readable label is in just one page, which has its magazine and label, and
+  `unlabeled` counts the rest. Pages and their sources are in order, and pages are numbered from 1.
+- The job makes that from the bytes that it read for its capture, with its own places. It writes only
+  if its check says that it's still wanted, and marks the edition as ready only after it has handed the
+  database all of those pages and rows.
+- No route reads its pages or rows until it has looked it up as the caller's, in the same snapshot, and
+  found it ready.
+- Its download hands each row that it read to the CSV writer once, in order, with the magazine and label
+  that were read at its page's position. The writer guards against formulas unless `exact` is set.
+
+That a job has the places that were asked for, that it's wanted only while they're the latest, and that
+two saves can't overlap are only tested.
+
 Of an upload under a key:
 - Its file is saved only after the library has found the key free. It's accepted only once the key
   has then been used up, with that file's hash.
@@ -166,13 +184,14 @@ its file's bytes and adds a job for them is only tested. So is that a list looks
 and that a download sends what the CSV writer was handed and nothing more.
 
 ### Checked by the compiler
-- Every statement on captures, pages, rows or keys' files is limited to one archivist's, by a condition
-  that the library adds. Staff reach past that only for accounts.
+- Every statement on captures, pages, rows, editions or keys' files is limited to one archivist's,
+  by a condition that the library adds. Staff reach past that only for accounts.
 - Only the decoding job can write pages or rows, though deleting a capture deletes them with it.
+  Likewise, only the edition's job can write an edition's.
 
 ### Checked by the database, at run time
-- A row is forty characters.
-- A page or a row belongs to its capture's archivist.
+- A row is forty characters, and so is a mended one.
+- A page, a row or an edition belongs to its capture's archivist.
 - A capture is marked as decoded only if its pages are numbered from 1 to its count with no gaps,
   each has a header, and each row has a page. That isn't checked again if someone later edits the
   pages or rows by hand.
@@ -188,14 +207,19 @@ and that a download sends what the CSV writer was handed and nothing more.
   ended. Nor can a request that was under way with it change any account afterward.
 - That a token signs in its own account, and that archivists can't delete each other's captures.
 - That a decoded capture downloads within 10 seconds, and is browsed within one, whatever came
-  before it. test/earlier_captures.py and test/histories.py try that after uploads, deletions and
-  stale statistics in Postgres. They need `psql`. test/slow_machine.py slows the server down with
-  `valgrind`, and is skipped without it.
+  before it. test/earlier_captures.py, test/histories.py and test/crowded_history.py try that after
+  uploads, deletions and stale statistics in Postgres. They need `psql`. test/slow_machine.py slows
+  the server down with `valgrind`, and is skipped without it.
 - That one archivist's slow requests don't hold up another's. Several archivists together can still
   fill the database's connections, and so can one whose uploads take over 20 seconds to get a turn.
 - That a capture that's deleted while it's being read is answered whole or not at all.
 - That an accepted capture is decoded once and whole, through simulated crashes, lost replies and a
   month of failed saves, and when the database takes up to 25 minutes to save it.
+- That what's shown and downloaded of an edition is what was made. Tests compare it with a plain
+  model's, on drawn broadcasts and, in test/largest_editions.py, at the largest size. That script
+  gives it a minute to be made, and times its reading, as the two scripts of histories do.
+- That an edition is made once and whole, and that a reply shows only the latest, through simulated
+  crashes, failed and slow saves, requests that overlap, and deletions.
 - That a key stands for one file for a day, through races, crashes and deletions. A test compares long
   runs of uploads and deletions with a model.
 - Where the usual download puts a `'`, and the limits on uploads.

@@ -10,10 +10,10 @@ import server/auth { Owner }
 import server/db { Tx }
 import server/jobs
 import server/jobs_sql
-import ./access { Editions }
+import ./access { EditionPages, EditionRows, Editions }
 import ./collation { Places }
 import ./decoding
-import ./edition_records { Records }
+import ./edition_records { PageRecord, Records, RowRecord }
 
 data ToMake { capture_id: Int, places: Places }
 ToMake is Json { is_saved = true }
@@ -49,8 +49,29 @@ fn waiting_for(archivist: Owner, job: ToMake) -> sql.Writable<Editions> {
     """)
 }
 
+fn is_wanted(archivist: Owner, job: ToMake) -> Bool {
+  db.one<Int>("select capture_id from {waiting_for(archivist, job)}") is not none
+}
+
 fn make_and_save(archivist: Owner, job: jobs.Job<ToMake>) {
-  if db.one<Int>("select capture_id from {waiting_for(archivist, job.value)}") is none { return }
+  // What's saved is what was made from this job's capture, with its places.
+  claim before save(_, _, given, records) {
+    given == job.value and any decoding.content_of(_, capture_id) returned some(bytes) {
+      capture_id == given.capture_id
+        and records == edition_records.of(capture_id, collation.edition_of(bytes, given.places))
+    }
+  }
+
+  // The job ends only once that has been committed, unless it isn't wanted.
+  claim if succeeds {
+    is_wanted returned false
+      or decoding.content_of returned none
+      or (save returned _ and db.transaction returned _)
+  }
+
+  claim never uses db.Db.write except [save, db.transaction]
+
+  if not is_wanted(archivist, job.value) { return }
   content = decoding.content_of(archivist, job.value.capture_id) else return
 
   // The core's requests shouldn't have to wait for this.
@@ -87,6 +108,32 @@ fn mark_ready(archivist: Owner, edit tx: Tx, job: ToMake, pages: Int, unlabeled:
 }
 
 fn save(archivist: Owner, edit tx: Tx, job: ToMake, made: Records) {
+  // Nothing is written unless the job was still wanted under the lock.
+  claim never uses db.Db.write except [delete_last_pages, Tx.insert_all, mark_ready]
+  claim before delete_last_pages(_, _, capture_id) {
+    capture_id == job.capture_id and begin_save returned true
+  }
+
+  claim Tx.insert_all.calls.size <= 2 and delete_last_pages.calls.size <= 1
+  claim before Tx.insert_all<EditionPages, sql.OneOwner, PageRecord>(_, _, items, _) {
+    delete_last_pages returned _ and items == made.pages
+  }
+
+  claim before Tx.insert_all<EditionRows, sql.OneOwner, RowRecord>(_, _, items, _) {
+    delete_last_pages returned _ and items == made.rows
+  }
+
+  // It's marked as ready only once it's whole.
+  claim before mark_ready(_, _, given, pages, unlabeled) {
+    given == job
+      and pages == made.pages.size
+      and unlabeled == made.unlabeled
+      and Tx.insert_all<EditionPages, sql.OneOwner, PageRecord> returned _
+      and Tx.insert_all<EditionRows, sql.OneOwner, RowRecord> returned _
+  }
+
+  claim if succeeds { begin_save returned false or mark_ready returned _ }
+
   if not begin_save(archivist, edit tx, job) { return }
 
   delete_last_pages(archivist, edit tx, job.capture_id)

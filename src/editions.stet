@@ -33,6 +33,8 @@ fn show(caller: SignedIn<Bearer>, edit tx: Tx, id: Id<Captures>) -> Summary {
 
 // While it's waiting, any pages that are saved are those of an edition that it replaced.
 pub fn check_ready(caller: SignedIn<Bearer>, edit tx: Tx, id: Id<Captures>) {
+  claim if succeeds { show(id: id) returned Summary { status: :ready, .. } }
+
   if show(caller, edit tx, id).status is :waiting {
     fail error.conflict("The edition hasn't been made yet.", code: "not_ready")
   }

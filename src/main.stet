@@ -40,6 +40,15 @@ claim before access.page_rows(_, capture_id) inside db.snapshot {
   any captures.check_decoded(_, _, id) returned _ { id.value == capture_id }
 }
 
+// Likewise, an edition's are read only after it was found to be the caller's, and ready.
+claim before access.edition_pages(_, capture_id) inside db.snapshot {
+  any editions.check_ready(_, _, id) returned _ { id.value == capture_id }
+}
+
+claim before access.edition_rows(_, capture_id) inside db.snapshot {
+  any editions.check_ready(_, _, id) returned _ { id.value == capture_id }
+}
+
 fn add_routes(edit router: http.Router<Bearer>) {
   accounts.add_routes(edit router)
   captures.add_routes(edit router)
