@@ -1312,6 +1312,7 @@ test "places that aren't a stretch of a header get 400, and leave the edition as
         == `{"from":1,"to":4,"status":"ready","pages":3,"unlabeled":1}`
     }
 
+    expect ask_for_edition(ann, 99, 0, 4).status() == 400
     expect make_edition(ann, 1, 40, 40) == [40, 40, 2, 0]
   })
 }
@@ -1777,5 +1778,18 @@ test "a request for an edition that waited for its capture's deletion gets 404" 
         expect ask_for_edition(ann, 1).status() == 404
       },
     )
+  })
+}
+
+test "an edition's pages and rows come in order, however they're stored" {
+  with_server(() => {
+    ann = ann_with(repeats)
+    _ = make_edition(ann, 1)
+
+    // An update moves a row to the end of its table.
+    run_sql("update edition_page set label = label where number = 1")
+    run_sql("update edition_row set text = text where number = 0")
+    run_sql("analyze edition_page, edition_row")
+    expect_edition(ann, repeats, 1, 4)
   })
 }
