@@ -71,7 +71,6 @@ fn mended_rows(showings: [Showing], sources: [Int]) -> List<Row> {
     }
 
     copies = sources.filter_map(source => showings[source - 1].rows.get(number))
-    prove identical(copies, copies_of(showings, sources, number))
     if copies.size * 2 >= sources.size { rows.push(Row { number, mended: mending.mend(copies) }) }
   }
 

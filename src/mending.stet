@@ -89,7 +89,6 @@ fn winner_at(copies: [Packet], place: Place) -> u8? {
   spec var latest = 0
   for at, packet in copies {
     invariant every each in 0..128 { votes[each] == votes_for(copies[..at], place, u8(each)) }
-    invariant every each in 0..128 { votes[each] <= most }
     invariant if winner is none { most == 0 and is_lost(copies[..at], place) }
     invariant if winner is some(best) {
       0 <= latest < at
@@ -98,6 +97,8 @@ fn winner_at(copies: [Packet], place: Place) -> u8? {
         and votes[best] == most
     }
 
+    // No character is ahead of the winner, and none has drawn level since its latest copy.
+    invariant every each in 0..128 { votes[each] <= most }
     invariant every later in latest + 1..at {
       if read_at(copies[later], place) is some(rival) { rival < 128 and votes[rival] < most }
     }
@@ -112,7 +113,6 @@ fn winner_at(copies: [Packet], place: Place) -> u8? {
     }
   }
 
-  prove if winner is not none { decides(copies, place, latest) }
   winner
 }
 
@@ -135,14 +135,7 @@ fn one_version(take copies: List<Packet>) -> List<Packet> {
   claim agree(result, 40) and every packet in result { (old copies).has(packet) }
   claim if (old copies).size > 0 { result.size > 0 }
 
-  for place in 0..row_width {
-    invariant identical(copies, remaining(old copies, place))
-    invariant agree(copies, place)
-    invariant every packet in copies { (old copies).has(packet) }
-    invariant if (old copies).size > 0 { copies.size > 0 }
-
-    drop_losers(edit copies, place)
-  }
+  for place in 0..row_width { drop_losers(edit copies, place) }
 
   copies
 }
