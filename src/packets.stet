@@ -1,6 +1,5 @@
 // The broadcast's format. A capture is a run of packets, and a packet is a magazine number, a row
 // number and forty characters. Every byte is seven bits of value under a bit of odd parity.
-import arrays
 
 pub const row_width = 40
 const address_size = 2
@@ -67,6 +66,14 @@ fn read_text(bytes: [u8]) -> RowText {
   text
 }
 
+fn check_parity(bytes: [u8]) -> [Bool; row_width] {
+  require bytes.size == row_width
+
+  var is_readable = [false; row_width]
+  for at, byte in bytes { is_readable[at] = value_of(byte) is not none }
+  is_readable
+}
+
 spec fn has_sound_address(bytes: [u8]) -> Bool {
   bytes.size == 42 and passes_parity(bytes[0]) and passes_parity(bytes[1])
 }
@@ -89,7 +96,7 @@ fn read_packet(bytes: [u8]) -> Packet? {
     magazine: try value_of(bytes[0]),
     row: try value_of(bytes[1]),
     text: read_text(bytes[address_size..]),
-    is_readable: arrays.filled_by(at => value_of(bytes[address_size + at]) is not none),
+    is_readable: check_parity(bytes[address_size..]),
   }
 }
 
