@@ -33,6 +33,8 @@ None.
     it or delete its capture. At the largest size, an idle server makes it within a minute.
 17. An edition is as private and as prompt as its capture's own pages, which it never changes, and
     which stay readable while it's made.
+18. An edition has every page with at least `min_showings` showings, and no other.
+19. A page that's kept has the same sources and rows as it would have with `min_showings` 1.
 
 ## Other rules
 - A capture is a run of 42-byte packets, and each byte has odd parity.
@@ -69,8 +71,10 @@ None.
   archivist's next accepted upload with a key removes it.
 - A request for an edition that gets 400 or 409 leaves the last one as it was. Its body is judged
   before its capture is looked up, so a bad one gets 400 for any id.
-- Asking for an edition again makes it again, even with the same places. The last one can't be read
-  from then on.
+- Asking for an edition again makes it again, even with the same places and `min_showings`. The last
+  one can't be read from then on.
+- A request that leaves out `min_showings` asks for 1, whatever the last one asked for. A null gets
+  400. An edition that was asked for before there was such a field has 1, even if it's still waiting.
 - A capture that's still waiting has no edition, so its edition's four reading routes get 404.
 - A list's `after` goes by page number, so if the edition is replaced between two replies, the second
   goes on from that number in the new one.
