@@ -49,3 +49,22 @@ pub const repeats: Script = [
   (1, 0, "P102 19:04"),
   (1, 1, "~ai~"),
 ]
+
+// P100 is shown three times, but is once misread as P103. P110 is shown four times, once with a
+// damaged label.
+pub const with_ghost: Script = [
+  (1, 0, "P100"),
+  (1, 1, "News"),
+  (1, 0, "P110"),
+  (1, 1, "R~in"),
+  (1, 0, "P103"),
+  (1, 1, "News"),
+  (1, 0, "P110"),
+  (1, 1, "~ain"),
+  (1, 0, "P100"),
+  (1, 1, "Ne~s"),
+  (1, 0, "P1~0"),
+  (1, 1, "Rain"),
+  (1, 0, "P110"),
+  (1, 1, "Rai~"),
+]

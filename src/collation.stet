@@ -11,6 +11,9 @@ pub type Place = Int where 1 <= it <= row_width
 pub data Places { from: Place, to: Place } where from <= to
 pub Places is Json
 
+// How often a label has to be shown in its magazine, or else it's taken to be misread.
+pub type MinShowings = Int where 1 <= it <= 1_000_000
+
 pub data Row { number: RowNumber, mended: Mended }
 
 // `sources` has its showings' page numbers in the capture, which count from 1.
@@ -27,6 +30,22 @@ spec fn has_label(showing: Showing, places: Places, label: [u8]) -> Bool {
   is_labeled(showing, places)
     and showing.rows.get(0) is some(header)
     and label == header.text.bytes[places.from - 1..places.to]
+}
+
+spec fn times_shown(showings: [Showing], places: Places, magazine: Int, label: [u8]) -> Int {
+  showings.count(showing => showing.magazine == magazine and has_label(showing, places, label))
+}
+
+// Whether its label is readable, and enough showings in its magazine have that label.
+spec fn is_kept(showing: Showing, showings: [Showing], places: Places, min_showings: Int) -> Bool {
+  is_labeled(showing, places)
+    and showing.rows.get(0) is some(header)
+    and min_showings <= times_shown(
+      showings,
+      places,
+      showing.magazine,
+      header.text.bytes[places.from - 1..places.to],
+    )
 }
 
 // Returns none if any byte of it is unreadable.
@@ -131,7 +150,7 @@ fn group(showings: [Showing], places: Places) -> (Map<(Magazine, Text), List<Int
 }
 
 // This starts again from the capture's bytes, since its saved rows don't say which were unreadable.
-pub fn edition_of(content: [u8], places: Places) -> Edition {
+pub fn edition_of(content: [u8], places: Places, min_showings: MinShowings) -> Edition {
   spec showings = assembly.assemble(packets.read(content).packets).pages
   claim every page in result.pages {
     are_sources(page.sources, showings, places, page.magazine, page.label.bytes)
@@ -146,7 +165,8 @@ pub fn edition_of(content: [u8], places: Places) -> Edition {
 
   // No showing is lost, and none is used twice.
   claim every at, showing in showings {
-    is_labeled(showing, places) == any page in result.pages { page.sources.has(at + 1) }
+    is_kept(showing, showings, places, min_showings)
+      == any page in result.pages { page.sources.has(at + 1) }
   }
 
   claim every later, page in result.pages {
@@ -155,21 +175,29 @@ pub fn edition_of(content: [u8], places: Places) -> Edition {
     }
   }
 
-  claim result.unlabeled == showings.count(showing => not is_labeled(showing, places))
+  claim result.unlabeled
+    == showings.count(showing => not is_kept(showing, showings, places, min_showings))
 
   assembled = assembly.assemble(packets.read(content).packets)
-  (groups, unlabeled) = group(assembled.pages, places)
-  names = groups.keys().sorted()
+  (groups, unreadable) = group(assembled.pages, places)
+  misread =
+    groups.values().sum(sources => if sources.size < min_showings { sources.size } else { 0 })
+  names = groups.keys().filter(name => groups[name].size >= min_showings).sorted()
   pages = names.map(((magazine, label)) => {
     sources = groups[(magazine, label)]
     Page { magazine, label, sources, rows: mended_rows(assembled.pages, sources) }
   })
 
-  prove every name, _ in groups { names.has(name) }
-  prove every at, name in names { pages[at].sources == groups[name] }
-  prove every _, sources in groups {
-    any page in pages { page.sources == sources }
+  prove every name, sources in groups {
+    if sources.size >= min_showings { names.has(name) }
   }
 
-  Edition { pages, unlabeled }
+  prove every at, name in names { pages[at].sources == groups[name] }
+  prove every _, sources in groups {
+    if sources.size >= min_showings {
+      any page in pages { page.sources == sources }
+    }
+  }
+
+  Edition { pages, unlabeled: unreadable + misread }
 }

@@ -1,9 +1,9 @@
 import random
-import ./broadcast { Script, capture_of, repeats }
+import ./broadcast { Script, capture_of, repeats, with_ghost }
 import ./plain_edition
 
-fn made(script: Script, from: Place = 1, to: Place = 4) -> Edition {
-  edition_of(capture_of(script), Places { from, to })
+fn made(script: Script, from: Place = 1, to: Place = 4, min_showings: MinShowings = 1) -> Edition {
+  edition_of(capture_of(script), Places { from, to }, min_showings)
 }
 
 // Each page as its magazine, its label and its sources.
@@ -83,6 +83,24 @@ test "one showing in three isn't half, however often it repeats the row" {
   expect rows_of(edition.pages[0]) == ["0 'P100' 3 3 0"]
 }
 
+test "showings of a label that's seen too seldom are unlabeled, and join no other page" {
+  edition = made(with_ghost, min_showings: 2)
+  expect outline(edition) == ["1 'P100' [1, 5]", "1 'P110' [2, 4, 7]"] and edition.unlabeled == 2
+  expect rows_of(edition.pages[0]) == ["0 'P100' 2 2 0", "1 'News' 2 2 0"]
+}
+
+test "the pages that are kept are those of the whole edition with enough showings" (seed: u64) {
+  var rng = random.new(seed)
+  script = plain_edition.draw_script(edit rng)
+  whole = made(script, 1, 1)
+  for min_showings in [2, 3, 4, 5, 1_000_000] {
+    edition = made(script, 1, 1, min_showings)
+    expect edition.pages == whole.pages.filter(page => page.sources.size >= min_showings)
+    expect edition.unlabeled + edition.pages.sum(page => page.sources.size)
+      == script.count(sent => sent.1 == 0)
+  }
+}
+
 expect made([]) == Edition { pages: [], unlabeled: 0 }
 
 test "it agrees with the plain model" (seed: u64) {
@@ -90,8 +108,9 @@ test "it agrees with the plain model" (seed: u64) {
   script = plain_edition.draw_script(edit rng)
   from = 1 + rng.below(3)
   to = from + rng.below(2)
+  min_showings = each(1, 2, 3)
 
-  edition = made(script, from, to)
+  edition = made(script, from, to, min_showings)
   pages = edition.pages.map(page => {
     rows: List<(Int, plain_edition.Row)> = page.rows.map(row => {
       Mended { text, copies, used, lost } = row.mended
@@ -102,5 +121,5 @@ test "it agrees with the plain model" (seed: u64) {
   })
 
   expect plain_edition.Edition { pages, unlabeled: edition.unlabeled }
-    == plain_edition.edition(script, from, to)
+    == plain_edition.edition(script, from, to, min_showings)
 }

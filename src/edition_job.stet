@@ -58,7 +58,7 @@ fn make_and_save(archivist: Owner, job: jobs.Job<ToMake>) {
   claim before save(_, _, given, records) {
     given == job.value and any decoding.content_of(_, capture_id) returned some(bytes) {
       capture_id == given.capture_id
-        and records == edition_records.of(capture_id, collation.edition_of(bytes, given.places))
+        and records == edition_records.of(capture_id, collation.edition_of(bytes, given.places, 1))
     }
   }
 
@@ -81,7 +81,7 @@ fn make_and_save(archivist: Owner, job: jobs.Job<ToMake>) {
 }
 
 fn make(job: ToMake, content: [u8]) -> Records {
-  edition_records.of(job.capture_id, collation.edition_of(content, job.places))
+  edition_records.of(job.capture_id, collation.edition_of(content, job.places, 1))
 }
 
 // Locks the capture, so that a deletion or another save waits for this one. Returns whether the job

@@ -48,9 +48,14 @@ fn showings_in(script: Script, from: Int, to: Int) -> List<Showing> {
   showings
 }
 
-pub fn edition(script: Script, from: Int, to: Int) -> Edition {
+pub fn edition(script: Script, from: Int, to: Int, min_showings: Int = 1) -> Edition {
   showings = showings_in(script, from, to)
-  labeled = showings.filter(showing => not showing.label.contains("~"))
+  labeled = showings.filter(showing => {
+    alike =
+      showings.count(other => other.magazine == showing.magazine and other.label == showing.label)
+    not showing.label.contains("~") and alike >= min_showings
+  })
+
   var pages = List<Page>()
   for (magazine, label) in Set.of(labeled.map(each => (each.magazine, each.label)))
       .keys()
