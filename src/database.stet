@@ -195,5 +195,11 @@ pub Migrations is db.Schema {
             references capture (archivist_id, id) on delete cascade)
         """,
     ),
+
+    // An older build would ignore this, and mark an edition as ready with pages that it leaves out.
+    db.step(
+      "add_edition_min_showings",
+      "alter table edition add min_showings integer not null default 1",
+    ).block_rollback(),
   ]
 }

@@ -1,6 +1,6 @@
 // The background job that makes an edition. Each request adds one, in its own transaction, and jobs
-// may overlap or run in any order. An edition depends only on its capture and its places, so a job
-// is wanted just while that capture's edition is waiting with those places.
+// may overlap or run in any order. An edition depends only on its capture, its places and its
+// `min_showings`, so a job is wanted just while that capture's edition is waiting with the same.
 import cores
 import error
 import json { Json }
@@ -11,11 +11,12 @@ import server/db { Tx }
 import server/jobs
 import server/jobs_sql
 import ./access { EditionPages, EditionRows, Editions }
-import ./collation { Places }
+import ./collation { MinShowings, Places }
 import ./decoding
 import ./edition_records { PageRecord, Records, RowRecord }
 
-data ToMake { capture_id: Int, places: Places }
+// The default is for a job that was saved before there was a `min_showings`.
+data ToMake { capture_id: Int, places: Places, min_showings: MinShowings = 1 }
 ToMake is Json { is_saved = true }
 
 data EditionJobs {}
@@ -25,8 +26,14 @@ EditionJobs is jobs_sql.Queue<Owner> {
   Value = ToMake
 }
 
-pub fn schedule(edit tx: Tx, archivist: Owner, capture_id: Int, places: Places) {
-  EditionJobs {}.add(edit tx, archivist, ToMake { capture_id, places })
+pub fn schedule(
+  edit tx: Tx,
+  archivist: Owner,
+  capture_id: Int,
+  places: Places,
+  min_showings: MinShowings,
+) {
+  EditionJobs {}.add(edit tx, archivist, ToMake { capture_id, places, min_showings })
 }
 
 pub fn run() {
@@ -46,6 +53,7 @@ fn waiting_for(archivist: Owner, job: ToMake) -> sql.Writable<Editions> {
   access.editions(archivist).where("""
     capture_id = {job.capture_id} and pages is null
       and from_place = {job.places.from} and to_place = {job.places.to}
+      and min_showings = {job.min_showings}
     """)
 }
 
@@ -54,11 +62,14 @@ fn is_wanted(archivist: Owner, job: ToMake) -> Bool {
 }
 
 fn make_and_save(archivist: Owner, job: jobs.Job<ToMake>) {
-  // What's saved is what was made from this job's capture, with its places.
+  // What's saved is what was made from this job's capture, with its places and `min_showings`.
   claim before save(_, _, given, records) {
     given == job.value and any decoding.content_of(_, capture_id) returned some(bytes) {
       capture_id == given.capture_id
-        and records == edition_records.of(capture_id, collation.edition_of(bytes, given.places, 1))
+        and records == edition_records.of(
+          capture_id,
+          collation.edition_of(bytes, given.places, given.min_showings),
+        )
     }
   }
 
@@ -81,7 +92,7 @@ fn make_and_save(archivist: Owner, job: jobs.Job<ToMake>) {
 }
 
 fn make(job: ToMake, content: [u8]) -> Records {
-  edition_records.of(job.capture_id, collation.edition_of(content, job.places, 1))
+  edition_records.of(job.capture_id, collation.edition_of(content, job.places, job.min_showings))
 }
 
 // Locks the capture, so that a deletion or another save waits for this one. Returns whether the job
@@ -101,8 +112,8 @@ fn delete_last_pages(archivist: Owner, edit tx: Tx, capture_id: Int) {
   tx.execute("delete from {access.edition_rows_to_save(archivist)} where capture_id = {capture_id}")
 }
 
-// If other places were asked for during the save, this changes nothing. The edition is then still
-// waiting, so nobody reads these pages, and its own job replaces them.
+// If a different edition was asked for during the save, this changes nothing. That one is then
+// still waiting, so nobody reads these pages, and its own job replaces them.
 fn mark_ready(archivist: Owner, edit tx: Tx, job: ToMake, pages: Int, unlabeled: Int) {
   tx.execute("update {waiting_for(archivist, job)} set pages = {pages}, unlabeled = {unlabeled}")
 }

@@ -15,7 +15,7 @@ import server/scenarios {
 import server/test_db
 import server/two_worlds
 import ./access
-import ./broadcast { Script, capture_of, damaged, packet, padded, repeats }
+import ./broadcast { Script, capture_of, damaged, packet, padded, repeats, with_ghost }
 import ./plain_edition
 
 with scenarios
@@ -1277,7 +1277,7 @@ test "an edition is made in the background, and leaves its capture as it was" {
 
     // The lock stops the job in the middle of its save.
     while_holding("lock table edition_row", () => {
-      waiting = `{"from":1,"to":4,"status":"waiting"}`
+      waiting = `{"from":1,"to":4,"min_showings":1,"status":"waiting"}`
       accepted = ask_for_edition(ann, 1)
       expect accepted.status() == 202 and accepted.body == waiting
       wait(5s)
@@ -1309,7 +1309,7 @@ test "places that aren't a stretch of a header get 400, and leave the edition as
     ] {
       expect ann.post("/captures/1/edition", body).status() == 400
       expect ann.get("/captures/1/edition").body
-        == `{"from":1,"to":4,"status":"ready","pages":3,"unlabeled":1}`
+        == `{"from":1,"to":4,"min_showings":1,"status":"ready","pages":3,"unlabeled":1}`
     }
 
     expect ask_for_edition(ann, 99, 0, 4).status() == 400
@@ -1505,9 +1505,10 @@ test "an empty capture's edition has no pages" {
 }
 
 // Expects every route to show just this edition of the first capture.
-fn expect_edition(client: TestClient, script: Script, from: Int, to: Int) {
-  plain = plain_edition.edition(script, from, to)
+fn expect_edition(client: TestClient, script: Script, from: Int, to: Int, min_showings: Int = 1) {
+  plain = plain_edition.edition(script, from, to, min_showings)
   expect wait_for_edition(client, 1) == [from, to, plain.pages.size, plain.unlabeled]
+  expect client.get("/captures/1/edition").int_at("min_showings") == min_showings
 
   var headings = List<Text>(), lines = List<Text>()
   for at, page in plain.pages {
@@ -1534,6 +1535,11 @@ test "whatever is broadcast, each route shows the edition that the plain model m
     for (from, to) in [(1, 2), (3, 3), (40, 40)] {
       expect ask_for_edition(ann, 1, from, to).status() == 202
       expect_edition(ann, script, from, to)
+    }
+
+    for min_showings in [2, 3] {
+      expect ask_with_minimum(ann, min_showings, to: 1).status() == 202
+      expect_edition(ann, script, 1, 1, min_showings)
     }
   })
 }
@@ -1604,7 +1610,8 @@ test "an edition that's replaced during its save is never shown, however long th
     }
 
     expect count_of("select count(*) from edition_page") > 0
-    expect ann.get("/captures/1/edition").body == `{"from":1,"to":2,"status":"waiting"}`
+    expect ann.get("/captures/1/edition").body
+      == `{"from":1,"to":2,"min_showings":1,"status":"waiting"}`
     expect read_edition(ann) == Set.of(["409 not_ready"])
 
     run_sql("alter table edition_page drop constraint refused")
@@ -1791,5 +1798,95 @@ test "an edition's pages and rows come in order, however they're stored" {
     run_sql("update edition_row set text = text where number = 0")
     run_sql("analyze edition_page, edition_row")
     expect_edition(ann, repeats, 1, 4)
+  })
+}
+
+// ## Pages that were seen too seldom
+
+// Asks for an edition of the first capture.
+fn ask_with_minimum(client: TestClient, min_showings: Int, to: Int = 4) -> Reply {
+  body = json.object().put("from", 1).put("to", to).put("min_showings", min_showings).finish()
+  client.post("/captures/1/edition", body)
+}
+
+// Returns its `pages` and `unlabeled`.
+fn make_with_minimum(client: TestClient, min_showings: Int) -> List<Int> {
+  accepted = ask_with_minimum(client, min_showings)
+  expect accepted.status() == 202
+  expect accepted.body
+    == "\{\"from\":1,\"to\":4,\"min_showings\":{min_showings},\"status\":\"waiting\"}"
+  copy wait_for_edition(client, 1)[2..]
+}
+
+test "a page with too few showings is left out of the edition, but not out of its capture" {
+  with_server(() => {
+    ann = ann_with(with_ghost)
+    expect make_with_minimum(ann, 2) == [2, 2]
+    expect headings_in(ann.get("/captures/1/edition/pages")) == ["1 1 P100 2", "2 1 P110 3"]
+
+    page = ann.get("/captures/1/edition/pages/2")
+    expect page.json_at("sources") == "[2,4,7]"
+    expect mended_rows_in(page) == ["0 {padded("P110")} 3 3 0", "1 {padded("Rain")} 3 3 0"]
+    expect ann.get("/captures/1/edition/pages/3").status() == 404
+
+    sheet = csv.rows(ann.get("/captures/1/edition/pages.csv").body, ',')
+    expect sheet[1..].map(cells => cells[0]) == ["1", "1", "2", "2"]
+    expect rows_of(ann, 1, 3)[0] == "0 {padded("P103")}"
+  })
+}
+
+test "a higher min_showings keeps fewer pages, or none" {
+  with_server(() => {
+    ann = ann_with(with_ghost)
+    expect make_with_minimum(ann, 3) == [1, 4]
+    expect headings_in(ann.get("/captures/1/edition/pages")) == ["1 1 P110 3"]
+    for min_showings in [4, 1_000_000] {
+      expect make_with_minimum(ann, min_showings) == [0, 7]
+      expect headings_in(ann.get("/captures/1/edition/pages")).is_empty()
+      expect ann.get("/captures/1/edition/pages.csv?exact=true").body.lines()
+        == ["page,magazine,label,row,text,copies,used,lost"]
+    }
+  })
+}
+
+test "min_showings is 1 if it's left out, whatever it was before" {
+  with_server(() => {
+    ann = ann_with(with_ghost)
+    _ = make_with_minimum(ann, 2)
+    expect ask_for_edition(ann, 1).int_at("min_showings") == 1
+    expect wait_for_edition(ann, 1) == [1, 4, 3, 1]
+    expect headings_in(ann.get("/captures/1/edition/pages"))
+      == ["1 1 P100 2", "2 1 P103 1", "3 1 P110 3"]
+    expect_edition(ann, with_ghost, 1, 4, 1)
+  })
+}
+
+test "showings are counted in each magazine, and a kept page's rows need only half of them" {
+  with_server(() => {
+    ann = ann_with([(1, 0, "P100"), (2, 0, "P100"), (2, 1, "Draw"), (3, 0, "P100"), (2, 0, "P100")])
+    expect make_with_minimum(ann, 2) == [1, 2]
+    expect headings_in(ann.get("/captures/1/edition/pages")) == ["1 2 P100 2"]
+    expect headings_in(ann.get("/captures/1/edition/pages?magazine=1")).is_empty()
+
+    page = ann.get("/captures/1/edition/pages/1")
+    expect page.json_at("sources") == "[2,4]"
+    expect mended_rows_in(page) == ["0 {padded("P100")} 2 2 0", "1 {padded("Draw")} 1 1 0"]
+  })
+}
+
+test "a min_showings that isn't a whole number from 1 to 1,000,000 gets 400, and changes nothing" {
+  with_server(() => {
+    ann = ann_with(with_ghost)
+    _ = make_with_minimum(ann, 2)
+    for value in ["0", "-1", "1.5", `"2"`, "1000001", "null", "true", "[2]", "1e30"] {
+      body = `{"from":1,"to":4,"min_showings":` + value + "}"
+      expect ann.post("/captures/1/edition", body).status() == 400
+      expect ann.get("/captures/1/edition").body
+        == `{"from":1,"to":4,"min_showings":2,"status":"ready","pages":2,"unlabeled":2}`
+    }
+
+    // A misspelled name isn't taken as one that was left out.
+    expect ann.post("/captures/1/edition", `{"from":1,"to":4,"min_showing":2}`).status() == 400
+    expect_edition(ann, with_ghost, 1, 4, 2)
   })
 }

@@ -37,7 +37,7 @@ def mended(copies):
     return {"text": text.replace(b"\0", b" ").decode(), "copies": len(copies), "used": len(remaining), "lost": text.count(0)}
 
 
-def plain_edition(content, first, last):
+def plain_edition(content, first, last, min_showings=1):
     """Returns the edition's summary and its pages, as the routes should give them."""
     showings, groups, pages = showings_in(content), {}, []
     for source, (magazine, rows) in enumerate(showings, 1):
@@ -45,6 +45,8 @@ def plain_edition(content, first, last):
             groups.setdefault((magazine, rows[0][first - 1 : last].decode()), []).append(source)
 
     for (magazine, label), sources in sorted(groups.items()):
+        if len(sources) < min_showings:
+            continue
         own, rows = [showings[source - 1][1] for source in sources], []
         for number in sorted(set().union(*own)):
             copies = [showing[number] for showing in own if number in showing]
@@ -53,7 +55,7 @@ def plain_edition(content, first, last):
         pages.append({"number": len(pages) + 1, "magazine": magazine, "label": label, "showings": len(own), "rows": rows, "sources": sources})
 
     unlabeled = len(showings) - sum(page["showings"] for page in pages)
-    return {"from": first, "to": last, "status": "ready", "pages": len(pages), "unlabeled": unlabeled}, pages
+    return {"from": first, "to": last, "min_showings": min_showings, "status": "ready", "pages": len(pages), "unlabeled": unlabeled}, pages
 
 
 def ask(token, capture, first, last):
