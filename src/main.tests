@@ -1890,3 +1890,75 @@ test "a min_showings that isn't a whole number from 1 to 1,000,000 gets 400, and
     expect_edition(ann, with_ghost, 1, 4, 2)
   })
 }
+
+// The capture `with_ghost` and its edition, as the build before `min_showings` saved them. Nothing
+// here reads the capture's own pages, so they're left out.
+const older_edition: Sql = """
+  insert into capture (archivist_id, file_name, content) values (1, 'a', decode(replace(
+    '0180d031b0b0 0101cee5f773 0180d03131b0 010152ffe96e 0180d031b0b3 0101cee5f773 0180d03131b0 '
+      || '0101ff61e96e 0180d031b0b0 0101cee5ff73 0180d031ffb0 01015261e96e 0180d03131b0 01015261e9ff ',
+    ' ', repeat('20', 36)), 'hex'));
+  insert into edition values (1, 1, 1, 4, 3, 1);
+  insert into edition_page
+  values (1, 1, 1, 1, 'P100', array[1, 5]), (1, 1, 2, 1, 'P103', array[3]),
+    (1, 1, 3, 1, 'P110', array[2, 4, 7]);
+  insert into edition_row
+  values (1, 1, 1, 0, rpad('P100', 40), 2, 2, 0), (1, 1, 1, 1, rpad('News', 40), 2, 2, 0),
+    (1, 1, 2, 0, rpad('P103', 40), 1, 1, 0), (1, 1, 2, 1, rpad('News', 40), 1, 1, 0),
+    (1, 1, 3, 0, rpad('P110', 40), 3, 3, 0), (1, 1, 3, 1, rpad('Rain', 40), 3, 3, 0)
+  """
+
+test "an edition that was ready before there was a min_showings has 1, and is as it was" {
+  test_db.run(main, database.Migrations.steps[..18], inserts: [older_edition], () => {
+    expect admin().get("/captures/1/edition").body
+      == `{"from":1,"to":4,"min_showings":1,"status":"ready","pages":3,"unlabeled":1}`
+    expect_edition(admin(), with_ghost, 1, 4, 1)
+  })
+}
+
+test "an edition that was waiting before there was a min_showings is made with 1" {
+  asked: Sql = """
+    update edition set to_place = 3, pages = null, unlabeled = null;
+    insert into st_call (queue, key, owner, body, added, next)
+    values ('editions/members', '4e2e3152-f4a1-4861-964c-11cf3e90e64a', '1',
+      '\{"capture_id":1,"places":\{"from":1,"to":3}}', 0, 0)
+    """
+  test_db.run(main, database.Migrations.steps[..18], inserts: [older_edition, asked], () => {
+    expect_edition(admin(), with_ghost, 1, 3, 1)
+  })
+}
+
+test "of two requests that differ only in min_showings, the later stands, even through a crash" {
+  set_time_limit(5m)
+  ((earlier, later), crashes) = (each((1, 2), (2, 1)), each(false, true))
+  with_server(() => {
+    ann = ann_with(with_ghost)
+    while_holding("lock table edition_row", () => {
+      expect ask_with_minimum(ann, earlier).status() == 202
+      wait(2s)  // So its save is under way.
+      expect ask_with_minimum(ann, later).status() == 202
+      if crashes {
+        kill()
+        start([])
+      }
+    })
+
+    wait_for_jobs()
+    expect_edition(ann, with_ghost, 1, 4, later)
+  })
+}
+
+test "of requests with different min_showings that are sent at once, the one that's shown is made" {
+  set_time_limit(5m)
+  with_server(() => {
+    ann = ann_with(with_ghost)
+    simulate(only: [], () => {
+      expect tasks.map([2, 3], minimum => ask_with_minimum(ann, minimum).status()) == [202, 202]
+    })
+
+    wait_for_jobs()
+    min_showings = ann.get("/captures/1/edition").int_at("min_showings")
+    expect min_showings is 2 | 3
+    expect_edition(ann, with_ghost, 1, 4, min_showings)
+  })
+}
