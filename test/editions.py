@@ -58,8 +58,8 @@ def plain_edition(content, first, last, min_showings=1):
     return {"from": first, "to": last, "min_showings": min_showings, "status": "ready", "pages": len(pages), "unlabeled": unlabeled}, pages
 
 
-def ask(token, capture, first, last):
-    body_of(call(token, "POST", f"{capture}/edition", json.dumps({"from": first, "to": last}).encode()), 202)
+def ask(token, capture, first, last, **more):
+    body_of(call(token, "POST", f"{capture}/edition", json.dumps({"from": first, "to": last, **more}).encode()), 202)
 
 
 def wait_for_edition(token, capture):
@@ -72,10 +72,10 @@ def wait_for_edition(token, capture):
     wait_until(is_ready)
 
 
-def make_edition(token, capture, first, last):
+def make_edition(token, capture, first, last, **more):
     """Returns how many seconds it took."""
     began = time.monotonic()
-    ask(token, capture, first, last)
+    ask(token, capture, first, last, **more)
     wait_for_edition(token, capture)
     took = time.monotonic() - began
     assert took < MAKE_SECONDS, f"the edition took {took:.1f} s"

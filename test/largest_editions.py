@@ -2,7 +2,7 @@
 """Makes editions of the largest captures on the built server, and reads them back in time."""
 import random
 
-from archive import keep, new_archive
+from archive import browse, keep, new_archive
 from editions import check_edition, make_edition, plain_edition
 from service import MAX_PACKETS, WITH_PARITY, add_archivist, body_of, call
 
@@ -12,9 +12,9 @@ def packet(magazine, row, text):
     return (bytes([magazine, row]) + text.ljust(40).encode()).translate(WITH_PARITY).replace(b"\xfe", b"\xff")
 
 
-def check(token, capture, content, first, last):
-    took = make_edition(token, capture, first, last)
-    summary, pages = plain_edition(content, first, last)
+def check(token, capture, content, first, last, **more):
+    took = make_edition(token, capture, first, last, **more)
+    summary, pages = plain_edition(content, first, last, **more)
     print(f"{summary} after {took:.1f} s", flush=True)
     check_edition(token, capture, summary, pages)
     return pages
@@ -32,6 +32,12 @@ def only_headers(ann):
     capture = keep(ann, content)
     pages = check(ann, capture, content, 1, 6)
     assert len(pages) == 238_095 and pages[0]["label"] == "000001" and pages[0]["sources"] == [238_095]
+
+    pages = check(ann, capture, content, 1, 5, min_showings=10)
+    assert len(pages) == 23_808 and browse(ann, f"{capture}/edition")["unlabeled"] == 15
+    assert pages[0]["label"] == "00001" and pages[0]["sources"] == list(range(238_077, 238_087))
+    assert pages[-1]["label"] == "23808"
+    assert check(ann, capture, content, 1, 6, min_showings=1_000_000) == []
 
     # The most pages give way to the most sources.
     [page] = check(ann, capture, content, 40, 40)
@@ -56,9 +62,22 @@ def noisy_evening(ann):
         assert [row["text"] for row in page["rows"]] == [text(int(page["label"][1:]), row) for row in range(24)]
 
 
+def ghost_pages(ann):
+    """With 0.5% bad bits, some labels are misread, and min_showings leaves just the 200 real pages."""
+    rng = random.Random(1)
+    content = bytearray(b"".join(packet(1 + n % 8, row, f"P{n % 200:03}") for n in range(9_920) for row in range(24)))
+    for bit in rng.sample(range(len(content) * 8), len(content) * 8 // 200):
+        content[bit // 8] ^= 1 << bit % 8
+
+    capture, real = keep(ann, bytes(content)), {(1 + n % 8, f"P{n:03}") for n in range(200)}
+    whole = check(ann, capture, bytes(content), 1, 4)
+    kept = check(ann, capture, bytes(content), 1, 4, min_showings=2)
+    assert len(whole) > 200 and {(page["magazine"], page["label"]) for page in kept} == real
+
+
 def main():
     with new_archive():
-        for case in [one_page, only_headers, noisy_evening]:
+        for case in [one_page, only_headers, noisy_evening, ghost_pages]:
             case(add_archivist(case.__name__))
 
 
