@@ -113,20 +113,48 @@ spec fn are_sources(
     and every at in 1..sources.size { sources[at - 1] < sources[at] }
 }
 
-// Returns the sources for each magazine and label, and how many showings have no label.
-fn group(showings: [Showing], places: Places) -> (Map<(Magazine, Text), List<Int>>, Int) {
+// Returns how many showings have each magazine and label.
+fn count_labels(showings: [Showing], places: Places) -> Map<(Magazine, Text), Int> {
+  claim every key: (Magazine, Text) {
+    (result.get(key) else 0) == times_shown(showings, places, key.0, key.1.bytes)
+  }
+
+  var counts = Map<(Magazine, Text), Int>()
+  for at, showing in showings {
+    invariant every key: (Magazine, Text) {
+      (counts.get(key) else 0) == times_shown(showings[..at], places, key.0, key.1.bytes)
+    }
+
+    if label_of(showing, places) is some(label) { counts.increment((showing.magazine, label)) }
+  }
+
+  counts
+}
+
+// Returns the sources for each magazine and label that's shown often enough, and how many showings
+// are left out.
+fn group(
+  showings: [Showing],
+  places: Places,
+  min_showings: MinShowings,
+) -> (Map<(Magazine, Text), List<Int>>, Int) {
   claim every key, sources in result.0 {
     are_sources(sources, showings, places, key.0, key.1.bytes)
   }
 
+  claim every key, sources in result.0 {
+    min_showings <= sources.size == times_shown(showings, places, key.0, key.1.bytes)
+  }
+
   claim every at, showing in showings {
-    if is_labeled(showing, places) {
+    if is_kept(showing, showings, places, min_showings) {
       any _, sources in result.0 { sources.has(at + 1) }
     }
   }
 
-  claim result.1 == showings.count(showing => not is_labeled(showing, places))
+  claim result.1 == showings.count(showing => not is_kept(showing, showings, places, min_showings))
 
+  counts = count_labels(showings, places)
   var groups = Map<(Magazine, Text), List<Int>>(), unlabeled = 0
   for at, showing in showings {
     invariant every key, sources in groups {
@@ -134,15 +162,24 @@ fn group(showings: [Showing], places: Places) -> (Map<(Magazine, Text), List<Int
         and every source in sources { source <= at }
     }
 
+    invariant every key: (Magazine, Text) {
+      if times_shown(showings, places, key.0, key.1.bytes) >= min_showings {
+        (groups.get(key)?.size else 0) == times_shown(showings[..at], places, key.0, key.1.bytes)
+      } else {
+        not groups.has(key)
+      }
+    }
+
     invariant every done in 0..at {
-      if is_labeled(showings[done], places) {
+      if is_kept(showings[done], showings, places, min_showings) {
         any _, sources in groups { sources.has(done + 1) }
       }
     }
 
     match label_of(showing, places) {
-      some(label) => groups.get_or_insert((showing.magazine, label), []).push(at + 1)
-      none => unlabeled += 1
+      some(label) if counts[(showing.magazine, label)] >= min_showings =>
+        groups.get_or_insert((showing.magazine, label), []).push(at + 1)
+      else => unlabeled += 1
     }
   }
 
@@ -155,6 +192,12 @@ pub fn edition_of(content: [u8], places: Places, min_showings: MinShowings) -> E
   claim every page in result.pages {
     are_sources(page.sources, showings, places, page.magazine, page.label.bytes)
       and are_rows_of(page.rows, showings, page.sources)
+  }
+
+  // No page has too few showings, and none lacks any of its own.
+  claim every page in result.pages {
+    page.sources.size >= min_showings
+      and page.sources.size == times_shown(showings, places, page.magazine, page.label.bytes)
   }
 
   claim every later, page in result.pages {
@@ -179,25 +222,18 @@ pub fn edition_of(content: [u8], places: Places, min_showings: MinShowings) -> E
     == showings.count(showing => not is_kept(showing, showings, places, min_showings))
 
   assembled = assembly.assemble(packets.read(content).packets)
-  (groups, unreadable) = group(assembled.pages, places)
-  misread =
-    groups.values().sum(sources => if sources.size < min_showings { sources.size } else { 0 })
-  names = groups.keys().filter(name => groups[name].size >= min_showings).sorted()
+  (groups, unlabeled) = group(assembled.pages, places, min_showings)
+  names = groups.keys().sorted()
   pages = names.map(((magazine, label)) => {
     sources = groups[(magazine, label)]
     Page { magazine, label, sources, rows: mended_rows(assembled.pages, sources) }
   })
 
-  prove every name, sources in groups {
-    if sources.size >= min_showings { names.has(name) }
-  }
-
+  prove every name, _ in groups { names.has(name) }
   prove every at, name in names { pages[at].sources == groups[name] }
   prove every _, sources in groups {
-    if sources.size >= min_showings {
-      any page in pages { page.sources == sources }
-    }
+    any page in pages { page.sources == sources }
   }
 
-  Edition { pages, unlabeled: unreadable + misread }
+  Edition { pages, unlabeled }
 }
