@@ -113,6 +113,13 @@ spec fn are_sources(
     and every at in 1..sources.size { sources[at - 1] < sources[at] }
 }
 
+spec fn has_all_of_its_showings(page: Page, showings: [Showing], places: Places) -> Bool {
+  every at, showing in showings {
+    page.sources.has(at + 1)
+      == (showing.magazine == page.magazine and has_label(showing, places, page.label.bytes))
+  }
+}
+
 // Returns how many showings have each magazine and label.
 fn count_labels(showings: [Showing], places: Places) -> Map<(Magazine, Text), Int> {
   claim every key: (Magazine, Text) {
@@ -198,7 +205,11 @@ pub fn edition_of(content: [u8], places: Places, min_showings: MinShowings) -> E
   claim every page in result.pages {
     page.sources.size >= min_showings
       and page.sources.size == times_shown(showings, places, page.magazine, page.label.bytes)
+      and has_all_of_its_showings(page, showings, places)
   }
+
+  // A page's rows depend on nothing but its showings.
+  claim every page in result.pages { page.rows == mended_rows(showings, page.sources) }
 
   claim every later, page in result.pages {
     every earlier in result.pages[..later] {
@@ -236,4 +247,47 @@ pub fn edition_of(content: [u8], places: Places, min_showings: MinShowings) -> E
   }
 
   Edition { pages, unlabeled }
+}
+
+// A page that's kept has the same sources and rows as it would have with `min_showings` 1.
+pub proof fn kept_pages_are_unchanged(content: [u8], places: Places, min_showings: MinShowings) {
+  require edition_of(content, places, min_showings) returns _,
+    edition_of(content, places, 1) returns _
+
+  spec kept = edition_of(content, places, min_showings).pages
+  spec whole = edition_of(content, places, 1).pages
+  claim every page in kept { whole.has(page) }
+
+  showings = assembly.assemble(packets.read(content).packets).pages
+  prove every page in kept { whole.has(page) } by {
+    // The page that has its first showing in the whole edition is the same page.
+    first = page.sources[0] - 1
+    prove is_kept(showings[first], showings, places, min_showings)
+    prove is_kept(showings[first], showings, places, 1)
+    prove any other in whole { other.sources.has(first + 1) }
+    prove every other in whole {
+      if other.sources.has(first + 1) { other == page }
+    } by {
+      prove other.magazine == page.magazine and other.label == page.label
+      same_sources(page, other, showings, places)
+    }
+  }
+}
+
+proof fn same_sources(a: Page, b: Page, showings: [Showing], places: Places) {
+  require a.magazine == b.magazine and a.label == b.label
+  require are_sources(a.sources, showings, places, a.magazine, a.label.bytes)
+  require are_sources(b.sources, showings, places, b.magazine, b.label.bytes)
+  require has_all_of_its_showings(a, showings, places), has_all_of_its_showings(b, showings, places)
+  claim a.sources == b.sources
+
+  prove every source in a.sources { b.sources.has(source) } by {
+    prove showings[source - 1].magazine == a.magazine
+  }
+
+  prove every source in b.sources { a.sources.has(source) } by {
+    prove showings[source - 1].magazine == a.magazine
+  }
+
+  same_members_sorted(a.sources, b.sources, (x, y) => x < y)
 }
