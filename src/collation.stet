@@ -263,12 +263,9 @@ pub proof fn kept_pages_are_unchanged(content: [u8], places: Places, min_showing
     // The page that has its first showing in the whole edition is the same page.
     first = page.sources[0] - 1
     prove is_kept(showings[first], showings, places, min_showings)
-    prove is_kept(showings[first], showings, places, 1)
-    prove any other in whole { other.sources.has(first + 1) }
     prove every other in whole {
       if other.sources.has(first + 1) { other == page }
     } by {
-      prove other.magazine == page.magazine and other.label == page.label
       same_sources(page, other, showings, places)
     }
   }
@@ -280,14 +277,6 @@ proof fn same_sources(a: Page, b: Page, showings: [Showing], places: Places) {
   require are_sources(b.sources, showings, places, b.magazine, b.label.bytes)
   require has_all_of_its_showings(a, showings, places), has_all_of_its_showings(b, showings, places)
   claim a.sources == b.sources
-
-  prove every source in a.sources { b.sources.has(source) } by {
-    prove showings[source - 1].magazine == a.magazine
-  }
-
-  prove every source in b.sources { a.sources.has(source) } by {
-    prove showings[source - 1].magazine == a.magazine
-  }
 
   same_members_sorted(a.sources, b.sources, (x, y) => x < y)
 }
