@@ -66,6 +66,14 @@ A showing with an unreadable byte in its label is left out, and counted in `unla
 same magazine and label make one page, and pages are numbered from 1, by magazine and then by label in
 ASCII order. A page has each row that at least half of its showings have.
 
+Two flipped bits in one byte pass parity, so a label is sometimes misread, as `P103` for `P100`, and
+makes a ghost page. To leave those out, ask for a `min_showings` of 2 or more. It's a whole number up to
+1,000,000, and is 1 if you leave it out. Showings with the same magazine and label make a page only if
+there are at least that many. Otherwise they're counted in `unlabeled` too, and join no other page. The
+pages that are kept have the same sources, rows and order, and are numbered with no gaps.
+
+**A real page that was shown too seldom is left out too,** but it's still among the capture's own pages.
+
 A row's *copies* are that row in each showing that has it. Each row, the header too, is mended so:
 1. At each of the forty places, from the left, the commonest readable character among the remaining
    copies wins. A tie goes to the latest showing. Copies with another readable character drop out.
@@ -82,8 +90,8 @@ A row's *copies* are that row in each showing that has it. Each row, the header 
 | `GET /captures/:id/pages` | Each page's number, magazine and header. `?magazine=1` keeps to one magazine |
 | `GET /captures/:id/pages/:number` | A page with its rows |
 | `GET /captures/:id/pages.csv` | Every row, as `page,magazine,row,text`. It adds `'` marks, so for the exact forty characters add `?exact=true` |
-| `POST /captures/:id/edition` | Takes `{"from": 1, "to": 4}`, and answers 202. It replaces the capture's edition, even under a used `idempotency-key` |
-| `GET /captures/:id/edition` | Its `from`, `to` and `status`, which is `waiting`, and then `ready`, with the counts `pages` and `unlabeled` |
+| `POST /captures/:id/edition` | Takes `{"from": 1, "to": 4}`, with an optional `min_showings`, and answers 202. It replaces the capture's edition, even under a used `idempotency-key` |
+| `GET /captures/:id/edition` | Its `from`, `to`, `min_showings` and `status`, which is `waiting`, and then `ready`, with the counts `pages` and `unlabeled` |
 | `GET /captures/:id/edition/pages` | Each edition page's `number`, `magazine`, `label` and count of `showings`. It takes `?magazine=1` too |
 | `GET /captures/:id/edition/pages/:number` | The same, with its `rows`, and its showings' page numbers as `sources` |
 | `GET /captures/:id/edition/pages.csv` | Every mended row, as `page,magazine,label,row,text,copies,used,lost`. Labels and text get `'` marks, unless you add `?exact=true` |
@@ -157,18 +165,20 @@ Of an edition:
   of its copies, and those that are used never contradict each other where they're readable.
 - A page has just the rows that at least half of its showings have, in order, and each is mended from
   that row in those showings.
-- Each showing with a readable label is in just one page, which has its magazine and label, and
-  `unlabeled` counts the rest. Pages and their sources are in order, and pages are numbered from 1.
-- The job makes that from the bytes that it read for its capture, with its own places. It writes only
-  if its check says that it's still wanted, and marks the edition as ready only after it has handed the
-  database all of those pages and rows.
+- It has a page for each magazine and readable label with at least `min_showings` showings, and no
+  other. Each of those showings is in just that page, and `unlabeled` counts the rest. Pages and their
+  sources are in order, and pages are numbered from 1.
+- A page that's kept has the same sources and rows as it would have with `min_showings` 1.
+- The job makes that from the bytes that it read for its capture, with its own places and
+  `min_showings`. It writes only if its check says that it's still wanted, and marks the edition as
+  ready only after it has handed the database all of those pages and rows.
 - No route reads its pages or rows until it has looked it up as the caller's, in the same snapshot, and
   found it ready.
 - Its download hands each row that it read to the CSV writer once, in order, with the magazine and label
   that were read at its page's position. The writer guards against formulas unless `exact` is set.
 
-That a job has the places that were asked for, that it's wanted only while they're the latest, and that
-two saves can't overlap are only tested.
+That a job has the places and `min_showings` that were asked for, that it's wanted only while they're
+the latest, and that two saves can't overlap are only tested.
 
 Of an upload under a key:
 - Its file is saved only after the library has found the key free. It's accepted only once the key
@@ -220,6 +230,7 @@ and that a download sends what the CSV writer was handed and nothing more.
   gives it a minute to be made, and times its reading, as the two scripts of histories do.
 - That an edition is made once and whole, and that a reply shows only the latest, through simulated
   crashes, failed and slow saves, requests that overlap, and deletions.
+- That an edition from before there was a `min_showings` has 1, whether it was ready or still waiting.
 - That a key stands for one file for a day, through races, crashes and deletions. A test compares long
   runs of uploads and deletions with a model.
 - Where the usual download puts a `'`, and the limits on uploads.
