@@ -139,59 +139,66 @@ as in `  =1+1`, gets no `'`, so don't have a spreadsheet trim spaces as it impor
 ### Proved
 These hold for every call that returns.
 
+**The proofs stop at SQL, and at the libraries.** They cover what's handed to the database, and what's
+done with its answers. What it saves, deletes and returns is only tested, and so is the CSV or JSON
+that's sent.
+
+**They go by the capture's bytes, which may not be what was broadcast.** A byte with two flipped bits
+passes parity and is believed, even in a magazine number, a row number or a label. So a page can have
+another's rows even when `unreadable_packets` is 0.
+
 Of decoding:
-- The packets are the capture's whole ones whose addresses pass parity, in order, and the rest is
-  counted. A byte is taken as readable just if it passes parity.
+- Every whole packet whose magazine and row number pass parity is read, in order. The rest of the
+  capture is counted, and takes no part in the rules below.
 - Each row is forty characters. Each is its own byte's character, or a space if that byte fails its
-  parity check or is a control code.
-- Each header opens one page in its magazine. That page has the last copy of each row sent in that
-  magazine until its next header or the end of the capture, and no other rows.
+  parity check or is a control code. A byte counts as readable just if it passes parity.
+- Each header opens one page in its magazine. That page has the last copy of each row that came in that
+  magazine before its next header or the end of the capture, and no other rows.
 - The count of discarded rows is the number that came before any header in their magazine.
-- The job turns the bytes that it reads into records of exactly those pages, rows and counts. The
-  pages are numbered from 1, each has a header, and no row is there twice. It hands all of those
-  records to the database and no others, unless the capture has been deleted or is already decoded.
-  It ends only once that transaction has succeeded.
+- The job hands the database exactly those pages, rows and counts, unless the database says that the
+  capture is gone or already decoded. The pages are numbered from 1, each has a header, and no row is
+  there twice. The job is done only once that transaction has succeeded.
 
-Of reading:
-- A download hands each row that it read to the CSV writer once, in order, with its page number, its
-  row number and its text. If the database returns the pages as they were saved, the row's magazine
-  is the one that it was sent in. The writer guards against formulas unless `exact` is set.
-- A list has each page that was found, in order, and pairs the nth with the nth header that was read.
-- No route reads pages or rows until it has looked their capture up as the caller's, in the same
-  snapshot, and found it decoded.
+That an upload saves its file's bytes and adds a job for them is only tested.
 
-Of an edition:
-- Each row is mended by the two steps above, with its three counts. Its text comes from at least one
-  of its copies, and those that are used never contradict each other where they're readable.
+Of making an edition:
+- Each row is mended by the two steps under Editions, with the right `copies`, `used` and `lost`. Its
+  text comes from at least one of its copies, and those that are used never contradict each other
+  where they're readable.
 - A page has just the rows that at least half of its showings have, in order, and each is mended from
   that row in those showings.
-- It has a page for each magazine and readable label with at least `min_showings` showings, and no
+- There's a page for each magazine and readable label with at least `min_showings` showings, and no
   other. Each of those showings is in just that page, and `unlabeled` counts the rest. Pages and their
   sources are in order, and pages are numbered from 1.
 - A page that's kept has the same sources and rows as it would have with `min_showings` 1.
-- The job makes that from the bytes that it read for its capture, with its own places and
-  `min_showings`. It writes only if its check says that it's still wanted, and marks the edition as
-  ready only after it has handed the database all of those pages and rows.
-- No route reads its pages or rows until it has looked it up as the caller's, in the same snapshot, and
-  found it ready.
-- Its download hands each row that it read to the CSV writer once, in order, with the magazine and label
-  that were read at its page's position. The writer guards against formulas unless `exact` is set.
+- The job makes that from its capture's bytes, with the places and `min_showings` that it was given. It
+  writes only if the database says that the edition is still wanted, and marks it as ready only after
+  handing over all of its pages and rows.
 
-That a job has the places and `min_showings` that were asked for, that it's wanted only while they're
-the latest, and that two saves can't overlap are only tested.
+That you get the edition that you last asked for is only tested. That includes giving the job your
+places and `min_showings`, removing the last edition's pages, and keeping two saves apart.
 
-Of an upload under a key:
-- Its file is saved only after the library has found the key free. It's accepted only once the key
-  has then been used up, with that file's hash.
+Of reading:
+- No route reads pages or rows until it has looked up their capture as the caller's and found it
+  decoded, or their edition and found it ready. The check and the reading see the database at the
+  same moment.
+- Both downloads hand each row that they read to the CSV writer once, in order, with each value in its
+  own column. The writer is told to guard against formulas unless `exact` is set.
+- If the database returns the pages as they were saved, each downloaded row has its own page's
+  magazine, and in an edition its label.
+- The list of a capture's own pages keeps the pages and the headers in the order that the database
+  gave them, and leaves no page out.
+
+That this list finds the right pages and headers is only tested. So is what's in an edition's list, and
+in a single page of either kind.
+
+Of an upload with an `idempotency-key`:
+- Its file is saved only if the key was found to be free. It's accepted only once the key has been
+  marked as used, with that file's hash.
 - The check of its key says `already_done` only if the hash that it read is this file's.
 
 That the key is the one that was sent, that a hash covers a file's name and bytes, and that it's
 written and read under the right key are only tested.
-
-**The proofs stop at SQL, and at the libraries.** They don't know what a statement returns or
-changes, and don't cover the CSV or JSON that's written from a reply's values. That an upload saves
-its file's bytes and adds a job for them is only tested. So is that a list looks for the right pages,
-and that a download sends what the CSV writer was handed and nothing more.
 
 ### Checked by the compiler
 - Every statement on captures, pages, rows, editions or keys' files is limited to one archivist's,
