@@ -51,3 +51,50 @@ counts captures, and that `  =1+1` gets no `'`.
 - The label `MAR1` gets no `'`, though a spreadsheet may take it for a date.
 - One `GET /captures/:id/edition` took 1.0 s just after a start, among 20 new archivists. In six more such
   bursts, none took over 0.04 s.
+
+## 2027-01-07, again, at 597b3cc
+**No bug found.** This looked where the review above didn't.
+
+### Tried, on the built server
+- About 25 odd forms, checking the saved bytes of each that was accepted: files that end in CR LF or hold
+  another form, encoded parts, and forms cut short. A chunked upload, one that was dropped and retried
+  under its key, and odd keys.
+- Wrong or damaged files: a byte lost or added, a start in mid-packet, no parity bits, a gzipped capture,
+  the same broadcast twice, and the service's own download. About 30 texts that a spreadsheet might misread.
+- Real upgrades from the builds at d82aa39 and 3d6a546, each killed with jobs running, and going back,
+  which is refused. A restore from `pg_dump`.
+- Cutting off the database for up to 70 s, and freezing the server for up to 30 s, with the largest jobs
+  under way. Each was then done within 25 s, and matched the plain model. A shutdown with 32 jobs waiting.
+- An archive of 80 of the largest captures and their editions, with Postgres vacuuming by itself. No list
+  took over 0.07 s, and no download over 0.4 s. Thirty editions in a row while a snapshot was held open,
+  as by a backup. Adding 3,000 captures just after Postgres had taken statistics of 30.
+- Following `next` through all 238,095 pages of both lists, with and without `magazine`.
+- Slow links: six of the largest uploads at once, taking up to 90 s, and a download taking 100 s. One
+  archivist's 700 stalled uploads, 300 slow downloads or 1,000 unread ones, while another was served at once.
+- Decoding, editions and 18 of the largest downloads at once on one core. A small capture behind three
+  other archivists' 36 large ones, which was decoded in 2 s.
+- Deletions, uploads and requests for an edition that were held open for up to 50 s after their token was
+  ended. None was carried out.
+
+### Gaps for the owner to decide
+Each was seen, and follows the written rules. The numbers go on from the list above.
+
+6. **One lost byte spoils the rest of a capture, and can put stray rows on a good page.** Send
+   (1,0,`P100`), (1,1,`News`), (1,0,`P101`), (1,1,`Sport`), (1,0,`P102`), (1,1,`Rain`), leaving out one of
+   the spaces after `News`. The capture and its edition have only `P100`, which gains a row 83, `port`.
+   `unreadable_packets` is 0, `discarded_rows` is 2 and `trailing_bytes` is 41, which by README.md reads as
+   a recording that began late and was cut short. A capture of 60 pages that lost one byte gave 3.
+7. **An edition doesn't mend a row from an earlier copy in the same showing.** Send (1,0,`P100`),
+   (1,1,`News`), (1,1,`~~~~`). The edition's row 1 is blank, with `copies` 1 and `lost` 4, though the file
+   has it undamaged. No route gives that copy, or the file, back.
+8. **Mending can choose a version that was seen once over one that was seen three times.** Seven showings
+   with `AX`, `AX`, `AX`, `BA`, `BB`, `BC` and `BD` in row 1 give `BD`, with `used` 1, since the vote goes a
+   place at a time. So a row that changes seldom doesn't always take its commonest version, as gap 4 has it.
+
+### Noticed
+- `DELETE /captures/:id?page=1` ignores its query, and deletes the whole capture.
+- `/healthz` answers 200 while the database can't be reached, and reads and uploads get 503.
+- A download gives up its turn before it has been sent. So one archivist's 240 unread downloads took the
+  server to 6.6 GB, near the library's limit of a quarter of memory, where it stopped growing.
+- The first start after d82aa39 took 46 s to migrate 20 of the largest captures. After 3d6a546, with three
+  of them, it took 0.2 s.
