@@ -1962,3 +1962,69 @@ test "of requests with different min_showings that are sent at once, the one tha
     expect_edition(ann, with_ghost, 1, 4, min_showings)
   })
 }
+
+// ## Names in a query that the route doesn't take
+
+test "a query that's not understood gets 400, and leaves a capture and its edition as they were" {
+  with_server(() => {
+    ann = ann_with(with_ghost)
+    _ = make_with_minimum(ann, 3)
+    views = ["", "/pages.csv", "/edition", "/edition/pages.csv"].map(view => "/captures/1{view}")
+    before = views.map(path => copy ann.get(path).body)
+
+    expect ann.delete("/captures/1?page=1").status() == 400
+    expect ann.delete("/captures/1?page").status() == 400
+    expect ann.post("/captures/1/edition?min_showings=2", `{"from":1,"to":4}`).status() == 400
+    expect ann.get("/captures/1/edition/pages?label=P100").status() == 400
+    for sheet in ["/captures/1/pages.csv", "/captures/1/edition/pages.csv"] {
+      expect ann.get("{sheet}?exat=true").status() == 400
+      expect ann.get("{sheet}?exact=true&magazine=2").status() == 400
+    }
+
+    expect views.map(path => copy ann.get(path).body) == before
+  })
+}
+
+test "a query is refused alike whoever's capture it is, but only once the token is known" {
+  with_server(() => {
+    (ann, bo) = (ann_with(repeats), add_archivist("bo"))
+    refusal = bo.delete("/captures/1?page=1")
+    expect refusal.status() == 400
+    for (client, id) in [(bo, "99"), (bo, "one"), (ann, "1")] {
+      reply = client.delete("/captures/{id}?page=1")
+      expect reply.status() == 400 and reply.body == refusal.body
+    }
+
+    expect admin().delete("/accounts/2/token").status() == 204
+    for client in [anonymous(), ann] { expect client.delete("/captures/1?page=1").status() == 401 }
+  })
+}
+
+test "the lists still take their own names or an empty query, and /healthz takes any" {
+  with_server(() => {
+    ann = ann_with(repeats)
+    _ = make_edition(ann, 1)
+    for list in ["/captures/1/pages", "/captures/1/edition/pages"] {
+      first = ann.get("{list}?magazine=1&limit=1")
+      expect first.status() == 200 and ann.get("{list}?%6Dagazine=1&&l%69mit=1&").body == first.body
+      expect ann.get("{list}?after={first.text_at("next")}").status() == 200
+      expect ann.get("{list}?").status() == 200
+    }
+
+    expect anonymous().get("/healthz?x=1").status() == 200
+  })
+}
+
+test "a request that's refused for its query saves nothing, uses no key and ends no token" {
+  with_server(() => {
+    ann = add_archivist("ann").with_header("idempotency-key", "k")
+    form = multipart.encode([:file("capture", "evening.cap", "", evening())])
+    refusal = ann.with_header("content-type", form.content_type)
+      .call_with_bytes("POST", "/captures?x=1", form.body)
+    expect refusal.status() == 400 and saved_captures().is_empty()
+    expect send_form(ann, form).status() == 202
+
+    expect admin().delete("/accounts/2/token?x=1").status() == 400
+    expect ann.get("/captures").status() == 200
+  })
+}
