@@ -2028,3 +2028,75 @@ test "a request that's refused for its query saves nothing, uses no key and ends
     expect ann.get("/captures").status() == 200
   })
 }
+
+// The names that README.md gives for a route's query.
+fn documented_names(method: Str, pattern: Str) -> List<Text> {
+  if method != "GET" { return [] }
+  if pattern.ends_with("/pages.csv") { return ["exact"] }
+  if pattern.ends_with("/pages") { return ["magazine", "limit", "after"] }
+  if pattern is "/captures" | "/accounts" { ["limit", "after"] } else { [] }
+}
+
+// Every row of every table, including the library's keys and jobs.
+fn whole_database() -> List<List<Text?>> {
+  test_db.rows("""
+    select tablename::text, query_to_xml(
+      format('select t::text from %I t order by 1', tablename), true, false, '')::text
+    from pg_tables where schemaname = 'public' order by 1
+    """)
+}
+
+// Each is a name with a value that suits it. Some are another route's, or belong in a body or a
+// path.
+const query_pairs: List<(Text, Text)> = [
+  ("limit", "1"),
+  ("after", ""),
+  ("magazine", "1"),
+  ("exact", "true"),
+  ("min_showings", "2"),
+  ("id", "1"),
+  ("page", "1"),
+  ("Limit", "1"),
+  ("exact+", "true"),
+  ("magazine%5B%5D", "1"),
+  ("limit%3D1", "1"),
+  ("?limit", "1"),
+  ("%ff", "1"),
+  ("", "1"),
+]
+
+// This finds each route by itself, so it covers those that are added later.
+test "every route takes just its own names in a query, and any other changes nothing" {
+  set_time_limit(5m)
+  with_server(() => {
+    _ = make_edition(admin(), upload_and_wait(admin(), capture_of(repeats)))
+    (owner, bo) = (with_key(admin(), :monday), add_archivist("bo"))
+    wait_for_jobs()
+    before = whole_database()
+
+    routes = scenarios.served_routes().filter(((_, pattern)) => pattern != "/healthz")
+    expect routes.has(("DELETE", "/captures/:id"))
+    for (method, pattern) in routes {
+      [path] = scenarios.fill_in_path(pattern, ["1"]) else panic("one path")
+      body = if method == "POST" { `{"from":1,"to":2}` } else { "" }
+      own = query_pairs.filter(((name, _)) => documented_names(method, pattern).has(name))
+      good = own.map(((name, value)) => "{name}={value}").join("&")
+      if method == "GET" {
+        for verb in ["GET", "HEAD"] {
+          expect owner.call(verb, "{path}?{good}", "").status() == 200
+          expect owner.call(verb, "{path}?x&{good}", "").status() == 400
+        }
+      }
+
+      for (name, value) in query_pairs.filter(pair => not own.has(pair)) {
+        for query in [name, "{name}=", "{good}&{name}={value}"].filter(query => query != "") {
+          expect owner.call(method, "{path}?{query}", body).status() == 400
+        }
+      }
+
+      expect bo.call(method, "{path}?x", body).body == owner.call(method, "{path}?x", body).body
+      expect anonymous().call(method, "{path}?x", body).status() == 401
+      expect whole_database() == before
+    }
+  })
+}
