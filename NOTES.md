@@ -35,6 +35,7 @@ None.
     which stay readable while it's made.
 18. An edition has every page with at least `min_showings` showings, and no other.
 19. A page that's kept has the same sources and rows as it would have with `min_showings` 1.
+20. A request with a query name that its route doesn't take changes nothing.
 
 ## Other rules
 - A capture is a run of 42-byte packets, and each byte has odd parity.
@@ -80,3 +81,7 @@ None.
   goes on from that number in the new one.
 - A try at making an edition has 30 minutes, and deleting its capture waits for its save, as with
   decoding. Asking for another doesn't wait for it.
+- A query's names are judged just after the token, and before the caller's role, the ids in the path,
+  the body and the key. An address that has no route still gets 404 or 405.
+- A query's names are percent-decoded, and their case matters. An empty name, as in `?=1`, gets 400,
+  but a spare `&` doesn't. `HEAD` takes the same names as `GET`.

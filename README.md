@@ -104,6 +104,10 @@ A row's *copies* are that row in each showing that has it. Each row, the header 
 A list takes `limit`, up to 100, and `after`, which is the last reply's `next`. An edition's pages and
 download get 404 if none was asked for, and 409 `not_ready` while it's waiting.
 
+**A name in the query that the route doesn't take gets 400,** with or without a value, on every route but
+`/healthz`. Nothing is done, and no `idempotency-key` is used up. The reply is the same whoever's capture
+it is, or if there's none, but a request with no working token gets 401.
+
 **Your requests to each `/captures` route run three at a time,** on each copy of the server, and the
 rest wait. Those that read pages, ask for an edition or delete a capture also run ten at a time in
 all. After 20 seconds of waiting, an upload goes ahead anyway, and any other gets 503 `busy`.
@@ -222,6 +226,7 @@ written and read under the right key are only tested.
   compared.
 - That the list of accounts shows just the issued tokens that work, and that one that was ended stays
   ended. Nor can a request that was under way with it change any account afterward.
+- That each route takes just its own names in a query, and that any other changes nothing.
 - That a token signs in its own account, and that archivists can't delete each other's captures.
 - That a decoded capture downloads within 10 seconds, and is browsed within one, whatever came
   before it. test/earlier_captures.py, test/histories.py and test/crowded_history.py try that after

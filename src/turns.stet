@@ -5,6 +5,7 @@ import error
 import server/http
 import server/slots
 import ./access { Bearer }
+import ./queries
 
 // There are 14 connections for transactions, and an archivist's jobs may have two more of them.
 const max_for_each_route = 3
@@ -22,6 +23,7 @@ const quick_routes: [Str] = [
   "GET /captures/:id/edition",
 ]
 
+// Every request but a health check comes through here, so this is also where its query is checked.
 pub data TakeTurns {}
 
 pub TakeTurns is http.Order<Bearer> {
@@ -30,9 +32,13 @@ pub TakeTurns is http.Order<Bearer> {
     edit arrived: http.Arrived<Bearer>,
     steps: http.OrderSteps<Bearer>,
   ) -> http.Response {
+    claim before http.Arrived.run(_, _, _) { queries.check_names returned _ }
+
     arrived.require_path()
     route = arrived.require_route()
     pattern = copy arrived.pattern(route)
+    queries.check_names(edit arrived, route.method, pattern)
+
     if not pattern.starts_with("/captures") { return arrived.run(steps, route) }
     archivist = arrived.caller() else return arrived.run(steps, route)
 
