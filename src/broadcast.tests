@@ -68,3 +68,14 @@ pub const with_ghost: Script = [
   (1, 0, "P110"),
   (1, 1, "Rai~"),
 ]
+
+// One showing, which sends each of its rows twice.
+pub const sent_twice: Script = [
+  (1, 0, "P100"),
+  (1, 1, "News"),
+  (1, 1, "~~~~"),
+  (1, 2, "R~in"),
+  (1, 2, "~ain"),
+  (1, 3, "old"),
+  (1, 3, "n~w"),
+]

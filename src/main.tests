@@ -15,7 +15,7 @@ import server/scenarios {
 import server/test_db
 import server/two_worlds
 import ./access
-import ./broadcast { Script, capture_of, damaged, packet, padded, repeats, with_ghost }
+import ./broadcast { Script, capture_of, damaged, packet, padded, repeats, sent_twice, with_ghost }
 import ./plain_edition
 
 with scenarios
@@ -2098,5 +2098,96 @@ test "every route takes just its own names in a query, and any other changes not
       expect anonymous().call(method, "{path}?x", body).status() == 401
       expect whole_database() == before
     }
+  })
+}
+
+// ## Rows that a showing sent more than once
+
+const mended_from_both: List<Text> = [
+  "0 {padded("P100")} 1 1 0",
+  "1 {padded("News")} 2 2 0",
+  "2 {padded("Rain")} 2 2 0",
+  "3 {padded("n w")} 2 1 1",
+]
+
+test "a copy that's replaced on the capture's own page still mends the edition's row" {
+  with_server(() => {
+    ann = ann_with(sent_twice)
+    expect make_edition(ann, 1) == [1, 4, 1, 0]
+    expect mended_rows_in(ann.get("/captures/1/edition/pages/1")) == mended_from_both
+    expect rows_of(ann, 1, 1)[1] == "1 {padded("")}"
+  })
+}
+
+test "the rows that follow a lost header don't silence those that they replace" {
+  with_server(() => {
+    ann = add_archivist("ann")
+    news = packet(1, 0, "P100") + packet(1, 1, "News")
+    sport = damaged(packet(1, 0, "P101"), 1) + packet(1, 1, "Sport")
+    expect make_edition(ann, upload_and_wait(ann, concat([news, news, sport]))) == [1, 4, 1, 0]
+    expect mended_rows_in(ann.get("/captures/1/edition/pages/1"))
+      == ["0 {padded("P100")} 2 2 0", "1 {padded("News")} 3 2 0"]
+  })
+}
+
+test "copies from outside a page's showings have no say, and repeats don't make up half of them" {
+  with_server(() => {
+    ann = ann_with([
+      (1, 1, "Early"),
+      (1, 0, "P100"),
+      (1, 1, "News"),
+      (1, 9, "stray"),
+      (1, 9, "stray"),
+      (1, 9, "stray"),
+      (1, 0, "P100"),
+      (1, 1, "Ne~s"),
+      (1, 0, "P1~0"),
+      (1, 1, "News"),
+      (1, 0, "P100"),
+    ])
+    expect make_edition(ann, 1) == [1, 4, 1, 1]
+    page = ann.get("/captures/1/edition/pages/1")
+    expect page.json_at("sources") == "[1,2,4]"
+    expect mended_rows_in(page) == ["0 {padded("P100")} 3 3 0", "1 {padded("News")} 2 2 0"]
+  })
+}
+
+// The capture `sent_twice` and its edition, as a build that ignored replaced copies saved them.
+const edition_of_last_copies: Sql = """
+  insert into capture (archivist_id, file_name, content) values (1, 'a', decode(replace(
+    '0180d031b0b0 0101cee5f773 0101ffffffff 010252ffe96e 0102ff61e96e 0183efec6420 01836efff720 ',
+    ' ', repeat('20', 36)), 'hex'));
+  insert into page (archivist_id, capture_id, number, magazine) values (1, 1, 1, 1);
+  insert into page_row (archivist_id, capture_id, page_number, number, text)
+  values (1, 1, 1, 0, rpad('P100', 40)), (1, 1, 1, 1, rpad('', 40)),
+    (1, 1, 1, 2, rpad(' ain', 40)), (1, 1, 1, 3, rpad('n w', 40));
+  update capture
+  set decoded_at = now(), pages = 1, discarded_rows = 0, unreadable_packets = 0, trailing_bytes = 0;
+  insert into edition values (1, 1, 1, 4, 1, 0);
+  insert into edition_page values (1, 1, 1, 1, 'P100', array[1]);
+  insert into edition_row
+  values (1, 1, 1, 0, rpad('P100', 40), 1, 1, 0), (1, 1, 1, 1, rpad('', 40), 1, 1, 4),
+    (1, 1, 1, 2, rpad(' ain', 40), 1, 1, 1), (1, 1, 1, 3, rpad('n w', 40), 1, 1, 1)
+  """
+
+test "an edition that was ready before replaced copies counted stays until it's asked for again" {
+  test_db.run(main, database.Migrations.steps, inserts: [edition_of_last_copies], () => {
+    wait(10s)
+    expect mended_rows_in(admin().get("/captures/1/edition/pages/1"))[1] == "1 {padded("")} 1 1 4"
+    _ = make_edition(admin(), 1)
+    expect mended_rows_in(admin().get("/captures/1/edition/pages/1")) == mended_from_both
+  })
+}
+
+test "an edition that was waiting before replaced copies counted is made with them" {
+  asked: Sql = """
+    update edition set pages = null, unlabeled = null;
+    insert into st_call (queue, key, owner, body, added, next)
+    values ('editions/members', '4e2e3152-f4a1-4861-964c-11cf3e90e64a', '1',
+      '\{"capture_id":1,"places":\{"from":1,"to":4},"min_showings":1}', 0, 0)
+    """
+  test_db.run(main, database.Migrations.steps, inserts: [edition_of_last_copies, asked], () => {
+    _ = wait_for_edition(admin(), 1)
+    expect mended_rows_in(admin().get("/captures/1/edition/pages/1")) == mended_from_both
   })
 }
