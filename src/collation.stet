@@ -1,6 +1,6 @@
 // Gathers a capture's showings into an edition, which has each real page once.
 import json { Json }
-import ./assembly
+import ./assembly { belongs_on }
 import ./mending { Mended, is_mended_from }
 import ./packets { Magazine, Packet, RowNumber, header_row, row_width }
 
@@ -193,12 +193,41 @@ fn group(
   (groups, unlabeled)
 }
 
+// Every packet of that row that joined one of those showings, in the capture's order, of the first
+// `end` packets.
+spec fn copies_sent(
+  stream: [Packet],
+  showings: [Showing],
+  sources: [Int],
+  number: Int,
+  end: Int,
+) -> [Packet] {
+  packet = stream.get(end - 1) else return []
+  has_joined = any source in sources {
+    showings.get(source - 1) is some(showing) and belongs_on(stream, end - 1, showing.header_at)
+  }
+
+  earlier = copies_sent(stream, showings, sources, number, end - 1)
+  if has_joined and packet.row == number { earlier + [packet] } else { earlier }
+}
+
 // This starts again from the capture's bytes, since its saved rows don't say which were unreadable.
 pub fn edition_of(content: [u8], places: Places, min_showings: MinShowings) -> Edition {
-  spec showings = assembly.assemble(packets.read(content).packets).pages
+  spec stream = packets.read(content).packets
+  spec showings = assembly.assemble(stream).pages
   claim every page in result.pages {
     are_sources(page.sources, showings, places, page.magazine, page.label.bytes)
       and are_rows_of(page.rows, showings, page.sources)
+  }
+
+  // No copy in the capture is missed, and none from outside the page's showings has a say.
+  claim every page in result.pages {
+    every row in page.rows {
+      is_mended_from(
+        row.mended,
+        copies_sent(stream, showings, page.sources, row.number, stream.size),
+      )
+    }
   }
 
   // No page has too few showings, and none lacks any of its own.

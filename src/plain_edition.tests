@@ -63,8 +63,9 @@ pub fn edition(script: Script, from: Int, to: Int, min_showings: Int = 1) -> Edi
     own = labeled.filter(showing => showing.magazine == magazine and showing.label == label)
     var rows = List<(Int, Row)>()
     for number in 0..128 {
-      copies = own.filter_map(showing => showing.packets.last_where(each => each.1 == number)?.2)
-      if copies.size >= own.size - copies.size { rows.push((number, mended(copies))) }
+      having = own.count(showing => showing.packets.any(each => each.1 == number))
+      copies = own.flat_map(showing => showing.packets).filter(each => each.1 == number)
+      if having >= own.size - having { rows.push((number, mended(copies.map(each => each.2)))) }
     }
 
     pages.push(Page { magazine, label, sources: own.map(showing => showing.number), rows })

@@ -22,7 +22,7 @@ def showings_in(content):
             open_showings[magazine] = {}
             showings.append((magazine % 128, open_showings[magazine]))
         if magazine in open_showings:
-            open_showings[magazine][row % 128] = content[start + 2 : start + 42].translate(READ)
+            open_showings[magazine].setdefault(row % 128, []).append(content[start + 2 : start + 42].translate(READ))
     return showings
 
 
@@ -41,17 +41,18 @@ def plain_edition(content, first, last, min_showings=1):
     """Returns the edition's summary and its pages, as the routes should give them."""
     showings, groups, pages = showings_in(content), {}, []
     for source, (magazine, rows) in enumerate(showings, 1):
-        if 0 not in rows[0][first - 1 : last]:
-            groups.setdefault((magazine, rows[0][first - 1 : last].decode()), []).append(source)
+        [header] = rows[0]
+        if 0 not in header[first - 1 : last]:
+            groups.setdefault((magazine, header[first - 1 : last].decode()), []).append(source)
 
     for (magazine, label), sources in sorted(groups.items()):
         if len(sources) < min_showings:
             continue
         own, rows = [showings[source - 1][1] for source in sources], []
         for number in sorted(set().union(*own)):
-            copies = [showing[number] for showing in own if number in showing]
-            if len(copies) >= len(own) / 2:
-                rows.append({"number": number, **mended(copies)})
+            having = [showing for showing in own if number in showing]
+            if len(having) >= len(own) / 2:
+                rows.append({"number": number, **mended([copy for showing in having for copy in showing[number]])})
         pages.append({"number": len(pages) + 1, "magazine": magazine, "label": label, "showings": len(own), "rows": rows, "sources": sources})
 
     unlabeled = len(showings) - sum(page["showings"] for page in pages)
