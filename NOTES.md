@@ -9,7 +9,7 @@ None.
 2. Each row joins the open page of its own magazine, and no other. A row that comes before any
    header in its magazine is discarded and counted.
 3. Each decoded row is exactly forty characters, and a byte that fails its parity check is a space.
-4. A later copy of a row number replaces the earlier one on the same page.
+4. A later copy of a row number replaces the earlier one on the same page of the capture.
 5. A capture that was accepted is decoded once, even if the server crashes. I see all of its pages
    or none of them.
 6. Nobody else sees or deletes my captures.
@@ -36,6 +36,7 @@ None.
 18. An edition has every page with at least `min_showings` showings, and no other.
 19. A page that's kept has the same sources and rows as it would have with `min_showings` 1.
 20. A request with a query name that its route doesn't take changes nothing.
+21. Every copy of a row that joined one of a page's showings takes part in mending it, and no other does.
 
 ## Other rules
 - A capture is a run of 42-byte packets, and each byte has odd parity.
@@ -76,6 +77,8 @@ None.
   one can't be read from then on.
 - A request that leaves out `min_showings` asks for 1, whatever the last one asked for. A null gets
   400. An edition that was asked for before there was such a field has 1, even if it's still waiting.
+- An edition that's ready stays as it is until it's asked for again, even if an older build mended it
+  by another rule, and no reply says which. One that's still waiting is made by today's rules.
 - A capture that's still waiting has no edition, so its edition's four reading routes get 404.
 - A list's `after` goes by page number, so if the edition is replaced between two replies, the second
   goes on from that number in the new one.

@@ -64,7 +64,7 @@ real page once, mended from its showings. You say which places in a header tell 
 A byte is *readable* if it passes parity, and a readable control code counts as a space that was sent.
 A showing with an unreadable byte in its label is left out, and counted in `unlabeled`. Those with the
 same magazine and label make one page, and pages are numbered from 1, by magazine and then by label in
-ASCII order. A page has each row that at least half of its showings have.
+ASCII order. A page has each row that at least half of its showings have, however often each one sent it.
 
 Two flipped bits in one byte pass parity, so a label is sometimes misread, as `P103` for `P100`, and
 makes a ghost page. To leave those out, ask for a `min_showings` of 2 or more. It's a whole number up to
@@ -74,13 +74,15 @@ pages that are kept have the same sources, rows and order, and are numbered with
 
 **A real page that was shown too seldom is left out too,** but it's still among the capture's own pages.
 
-A row's *copies* are that row in each showing that has it. Each row, the header too, is mended so:
+A row's *copies* are every packet of that row that joined one of the page's showings, in the capture's
+order, even one that was replaced on the capture's own page. Each row, the header too, is mended so:
 1. At each of the forty places, from the left, the commonest readable character among the remaining
-   copies wins. A tie goes to the latest showing. Copies with another readable character drop out.
+   copies wins. A tie goes to the latest remaining copy. Copies with another readable character drop out.
 2. The text is made only from the copies that remain, which `used` counts. Where none of them is
    readable it has a space, and `lost` counts those places.
 
-**Rows are mended separately, so a page that changed may mix rows from different times.**
+**Rows are mended separately, so a page that changed may mix rows from different times.** Each copy has
+a vote, so one showing that repeats a row can outvote the other showings, or its own later correction.
 
 ## Routes
 | Route | What it does |
@@ -170,7 +172,7 @@ Of making an edition:
   text comes from at least one of its copies, and those that are used never contradict each other
   where they're readable.
 - A page has just the rows that at least half of its showings have, in order, and each is mended from
-  that row in those showings.
+  every packet of that row that joined one of those showings, in the capture's order, and from no other.
 - There's a page for each magazine and readable label with at least `min_showings` showings, and no
   other. Each of those showings is in just that page, and `unlabeled` counts the rest. Pages and their
   sources are in order, and pages are numbered from 1.
@@ -243,6 +245,8 @@ written and read under the right key are only tested.
 - That an edition is made once and whole, and that a reply shows only the latest, through simulated
   crashes, failed and slow saves, requests that overlap, and deletions.
 - That an edition from before there was a `min_showings` has 1, whether it was ready or still waiting.
+- That an edition which an older build made from each showing's last copies stays until you ask again,
+  and that one which it left waiting is made from every copy.
 - That a key stands for one file for a day, through races, crashes and deletions. A test compares long
   runs of uploads and deletions with a model.
 - Where the usual download puts a `'`, and the limits on uploads.

@@ -4,11 +4,14 @@ fn sent(magazine: Magazine, row: RowNumber, text: Str) -> Packet {
   Packet { magazine, row, text: padded(text), is_readable: [true; 40] }
 }
 
-// Each page as a line, such as "1: 0=NEWS 1=rain".
+// Each page as a line, such as "1: 0=NEWS 1=rain,sun", where row 1 has two copies.
 fn outline(assembly: Assembly) -> List<Text> {
   assembly.pages.map(page => {
-    rows = page.rows.entry_list().sorted_by(entry => entry.key)
-    "{page.magazine}: {rows.map(entry => "{entry.key}={entry.value.text.trim()}").join(" ")}"
+    rows = page.rows.keys().sorted().map(number => {
+      "{number}={page.rows[number].map(packet => packet.text.trim()).join(",")}"
+    })
+
+    "{page.magazine}: {rows.join(" ")}"
   })
 }
 
@@ -30,7 +33,7 @@ test "rows before their magazine's first header are discarded and counted" {
   expect outline(assembly) == ["2: 0=SPORT", "1: 0=NEWS"] and assembly.discarded_rows == 2
 }
 
-test "a later copy of a row replaces the earlier one, even if it's blank" {
+test "every copy of a row is kept, in order, even if it's blank" {
   assembly = assemble([
     sent(1, 0, "NEWS"),
     sent(1, 2, "old"),
@@ -38,7 +41,7 @@ test "a later copy of a row replaces the earlier one, even if it's blank" {
     sent(1, 2, "new"),
     sent(1, 1, ""),
   ])
-  expect outline(assembly) == ["1: 0=NEWS 1= 2=new"] and assembly.discarded_rows == 0
+  expect outline(assembly) == ["1: 0=NEWS 1=old, 2=old,new"] and assembly.discarded_rows == 0
 }
 
 expect assemble([]) == Assembly { pages: [], discarded_rows: 0 }
@@ -54,10 +57,10 @@ test "it agrees with reading ahead from each header" (addresses: List<(Few, Few)
   for header_at, header in stream {
     if header.row != 0 { continue }
     var page = Page { header_at, magazine: header.magazine, rows: Map() }
-    page.rows[0] = header
+    page.rows[0] = [header]
     for packet in stream[header_at + 1..].filter(packet => packet.magazine == header.magazine) {
       if packet.row == 0 { break }
-      page.rows[packet.row] = packet
+      page.rows[packet.row] = (page.rows.get(packet.row) else []) + [packet]
       rows_placed += 1
     }
 

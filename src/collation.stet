@@ -1,6 +1,6 @@
 // Gathers a capture's showings into an edition, which has each real page once.
 import json { Json }
-import ./assembly { belongs_on }
+import ./assembly { belongs_on, copies_on, has_every_copy, is_header_in }
 import ./mending { Mended, is_mended_from }
 import ./packets { Magazine, Packet, RowNumber, header_row, row_width }
 
@@ -22,13 +22,13 @@ pub data Page { magazine: Magazine, label: Text, sources: List<Int>, rows: List<
 pub data Edition { pages: List<Page>, unlabeled: Int }
 
 spec fn is_labeled(showing: Showing, places: Places) -> Bool {
-  showing.rows.get(0) is some(header)
+  showing.copies(0).last() is some(header)
     and every place in places.from..places.to + 1 { header.is_readable[place - 1] }
 }
 
 spec fn has_label(showing: Showing, places: Places, label: [u8]) -> Bool {
   is_labeled(showing, places)
-    and showing.rows.get(0) is some(header)
+    and showing.copies(0).last() is some(header)
     and label == header.text.bytes[places.from - 1..places.to]
 }
 
@@ -39,7 +39,7 @@ spec fn times_shown(showings: [Showing], places: Places, magazine: Int, label: [
 // Whether its label is readable, and enough showings in its magazine have that label.
 spec fn is_kept(showing: Showing, showings: [Showing], places: Places, min_showings: Int) -> Bool {
   is_labeled(showing, places)
-    and showing.rows.get(0) is some(header)
+    and showing.copies(0).last() is some(header)
     and min_showings <= times_shown(
       showings,
       places,
@@ -53,21 +53,25 @@ fn label_of(showing: Showing, places: Places) -> Text? {
   claim (result is not none) == is_labeled(showing, places)
   claim if result is some(label) { has_label(showing, places, label.bytes) }
 
-  header = showing.rows[header_row]
+  [header] = showing.rows[header_row] else panic("a second header opens another showing")
   if header.is_readable[places.from - 1..places.to].has(false) { return none }
   copy header.text[places.from - 1..places.to]
 }
 
 spec fn copies_of(showings: [Showing], sources: [Int], number: Int) -> [Packet] {
-  sources.filter_map(source => showings.get(source - 1)?.rows.get(number))
+  sources.flat_map(source => showings.get(source - 1)?.rows.get(number) else [])
+}
+
+spec fn half_have(showings: [Showing], sources: [Int], number: Int) -> Bool {
+  sources.count(source => showings.get(source - 1)?.rows.get(number) is not none) * 2
+    >= sources.size
 }
 
 // Whether these are just the rows that at least half of those showings have, in order, and each is
 // mended from its own copies.
 spec fn are_rows_of(rows: [Row], showings: [Showing], sources: [Int]) -> Bool {
   every number in 0..128 {
-    (any row in rows { row.number == number })
-      == (copies_of(showings, sources, number).size * 2 >= sources.size)
+    (any row in rows { row.number == number }) == half_have(showings, sources, number)
   }
     and every row in rows {
       is_mended_from(row.mended, copies_of(showings, sources, row.number))
@@ -85,12 +89,13 @@ fn mended_rows(showings: [Showing], sources: [Int]) -> List<Row> {
     }
 
     invariant every done in 0..number {
-      (any row in rows { row.number == done })
-        == (copies_of(showings, sources, done).size * 2 >= sources.size)
+      (any row in rows { row.number == done }) == half_have(showings, sources, done)
     }
 
-    copies = sources.filter_map(source => showings[source - 1].rows.get(number))
-    if copies.size * 2 >= sources.size { rows.push(Row { number, mended: mending.mend(copies) }) }
+    having = sources.count(source => showings[source - 1].rows.has(number))
+    if having * 2 < sources.size { continue }
+    copies = sources.flat_map(source => showings[source - 1].rows.get(number) else [])
+    rows.push(Row { number, mended: mending.mend(copies) })
   }
 
   rows
@@ -193,41 +198,12 @@ fn group(
   (groups, unlabeled)
 }
 
-// Every packet of that row that joined one of those showings, in the capture's order, of the first
-// `end` packets.
-spec fn copies_sent(
-  stream: [Packet],
-  showings: [Showing],
-  sources: [Int],
-  number: Int,
-  end: Int,
-) -> [Packet] {
-  packet = stream.get(end - 1) else return []
-  has_joined = any source in sources {
-    showings.get(source - 1) is some(showing) and belongs_on(stream, end - 1, showing.header_at)
-  }
-
-  earlier = copies_sent(stream, showings, sources, number, end - 1)
-  if has_joined and packet.row == number { earlier + [packet] } else { earlier }
-}
-
 // This starts again from the capture's bytes, since its saved rows don't say which were unreadable.
 pub fn edition_of(content: [u8], places: Places, min_showings: MinShowings) -> Edition {
-  spec stream = packets.read(content).packets
-  spec showings = assembly.assemble(stream).pages
+  spec showings = assembly.assemble(packets.read(content).packets).pages
   claim every page in result.pages {
     are_sources(page.sources, showings, places, page.magazine, page.label.bytes)
       and are_rows_of(page.rows, showings, page.sources)
-  }
-
-  // No copy in the capture is missed, and none from outside the page's showings has a say.
-  claim every page in result.pages {
-    every row in page.rows {
-      is_mended_from(
-        row.mended,
-        copies_sent(stream, showings, page.sources, row.number, stream.size),
-      )
-    }
   }
 
   // No page has too few showings, and none lacks any of its own.
@@ -308,4 +284,113 @@ proof fn same_sources(a: Page, b: Page, showings: [Showing], places: Places) {
   claim a.sources == b.sources
 
   same_members_sorted(a.sources, b.sources, (x, y) => x < y)
+}
+
+// Every packet of that row that joined one of those showings, in the capture's order, of the first
+// `end` packets.
+spec fn copies_sent(
+  stream: [Packet],
+  showings: [Showing],
+  sources: [Int],
+  number: Int,
+  end: Int,
+) -> [Packet] {
+  claim if sources.size == 0 { result.size == 0 }
+
+  packet = stream.get(end - 1) else return []
+  has_joined = any source in sources {
+    showings.get(source - 1) is some(showing) and belongs_on(stream, end - 1, showing.header_at)
+  }
+
+  earlier = copies_sent(stream, showings, sources, number, end - 1)
+  if has_joined and packet.row == number { earlier + [packet] } else { earlier }
+}
+
+// No copy in the capture is missed, and none from outside the page's showings has a say.
+pub proof fn every_copy_takes_part(content: [u8], places: Places, min_showings: MinShowings) {
+  require edition_of(content, places, min_showings) returns _
+
+  spec stream = packets.read(content).packets
+  spec showings = assembly.assemble(stream).pages
+  spec pages = edition_of(content, places, min_showings).pages
+  claim every page in pages {
+    every row in page.rows {
+      is_mended_from(
+        row.mended,
+        copies_sent(stream, showings, page.sources, row.number, stream.size),
+      )
+    }
+  }
+
+  headers = range_list(0, stream.size).filter(at => stream[at].row == 0)
+  prove every at, showing in showings { showing.header_at == headers[at] }
+  prove are_showings_of(showings, stream)
+  prove every page in pages {
+    every row in page.rows {
+      identical(
+        copies_of(showings, page.sources, row.number),
+        copies_sent(stream, showings, page.sources, row.number, stream.size),
+      )
+    }
+  } by {
+    same_copies(stream, showings, page.sources, page.magazine, row.number)
+  }
+}
+
+spec fn are_showings_of(showings: [Showing], stream: [Packet]) -> Bool {
+  every at, showing in showings {
+    showing.header_at < stream.size
+      and is_header_in(stream[showing.header_at], showing.magazine)
+      and has_every_copy(showing, stream, stream.size)
+      and every earlier in 0..at { showings[earlier].header_at < showing.header_at }
+  }
+}
+
+spec fn are_in_order_in(sources: [Int], showings: [Showing], magazine: Int) -> Bool {
+  every at, source in sources {
+    1 <= source <= showings.size
+      and showings[source - 1].magazine == magazine
+      and every earlier in 0..at { sources[earlier] < source }
+  }
+}
+
+proof fn same_copies(
+  stream: [Packet],
+  showings: [Showing],
+  sources: [Int],
+  magazine: Int,
+  number: RowNumber,
+) {
+  require are_showings_of(showings, stream), are_in_order_in(sources, showings, magazine)
+  claim identical(
+    copies_of(showings, sources, number),
+    copies_sent(stream, showings, sources, number, stream.size),
+  )
+
+  if sources.size > 0 {
+    same_copies(stream, showings, sources[..sources.size - 1], magazine, number)
+    last_showing_comes_last(stream, showings, sources, magazine, number, stream.size)
+  }
+}
+
+// Its header closes the magazine's earlier showings, so its copies follow all of theirs.
+proof fn last_showing_comes_last(
+  stream: [Packet],
+  showings: [Showing],
+  sources: [Int],
+  magazine: Int,
+  number: Int,
+  end: Int,
+) {
+  require are_showings_of(showings, stream), are_in_order_in(sources, showings, magazine)
+  require sources.size > 0 and 0 <= end <= stream.size
+  claim identical(
+    copies_sent(stream, showings, sources, number, end),
+    copies_sent(stream, showings, sources[..sources.size - 1], number, end)
+      + copies_on(stream, showings[sources[sources.size - 1] - 1].header_at, number, end),
+  )
+
+  if end > 0 {
+    last_showing_comes_last(stream, showings, sources, magazine, number, end - 1)
+  }
 }

@@ -59,7 +59,7 @@ test "each row is mended by itself, from the showings that have it" {
   expect rows_of(page) == ["0 'P100' 3 3 0", "1 'a b' 3 2 0", "2 '1-1' 2 1 0", "3 ' k' 2 2 1"]
 }
 
-test "a page has the rows that half of its showings have, and a replaced copy doesn't count" {
+test "a page has the rows that half of its showings have, and a replaced copy counts" {
   [page] = made([
     (1, 0, "P100"),
     (1, 1, "old"),
@@ -75,7 +75,7 @@ test "a page has the rows that half of its showings have, and a replaced copy do
     (1, 2, "baa"),
     (1, 0, "P100"),
   ]).pages else panic("one page")
-  expect rows_of(page) == ["0 'P100' 4 4 0", "1 'n w' 2 2 1", "2 'aba' 3 1 0", "3 'half' 2 2 0"]
+  expect rows_of(page) == ["0 'P100' 4 4 0", "1 'n w' 3 2 1", "2 'aba' 3 1 0", "3 'half' 2 2 0"]
 }
 
 test "one showing in three isn't half, however often it repeats the row" {

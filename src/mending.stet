@@ -1,5 +1,5 @@
-// Mends a row from its copies, which come in the order of their showings. A page may change between
-// two showings, so one version of the row is chosen first, and only its copies are used.
+// Mends a row from its copies, which come in the capture's order. A page may change between
+// two copies, so one version of the row is chosen first, and only its copies are used.
 import sql { Row }
 import ./packets { Packet, RowText, row_width }
 

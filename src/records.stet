@@ -80,7 +80,8 @@ pub fn decode(capture_id: Int, content: [u8]) -> Records {
   prove every page_number in 1..headers.size + 1 {
     every at in 0..stream.size {
       if ends_up_on(stream, at, page_number) {
-        assembled.pages[page_number - 1].rows.get(stream[at].row) == stream[at]
+        page = assembled.pages[page_number - 1]
+        page.rows.has(stream[at].row) and page.copies(stream[at].row).last() == stream[at]
       }
     }
   }
@@ -114,7 +115,7 @@ spec fn has_distinct_keys(rows: [RowRecord]) -> Bool {
 
 spec fn is_on(row: RowRecord, pages: [Page]) -> Bool {
   1 <= row.page_number <= pages.size
-    and pages[row.page_number - 1].rows.get(row.number) is some(packet)
+    and pages[row.page_number - 1].copies(row.number).last() is some(packet)
     and packet.text == row.text
 }
 
@@ -132,7 +133,7 @@ fn row_records(capture_id: Int, pages: [Page]) -> List<RowRecord> {
 
   var rows = List<RowRecord>()
   for index, page in pages {
-    for number, packet in page.rows {
+    for number, copies in page.rows {
       invariant every row in rows {
         row.capture_id == capture_id
           and is_on(row, pages)
@@ -148,7 +149,8 @@ fn row_records(capture_id: Int, pages: [Page]) -> List<RowRecord> {
       invariant every each, _ in page.rows { _rest.has(each) or has_row(rows, index + 1, each) }
       invariant has_distinct_keys(rows)
 
-      rows.push(RowRecord { capture_id, page_number: index + 1, number, text: packet.text })
+      latest = copies[copies.size - 1]
+      rows.push(RowRecord { capture_id, page_number: index + 1, number, text: latest.text })
     }
   }
 

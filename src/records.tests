@@ -1,4 +1,4 @@
-import ./broadcast { damaged, packet, padded }
+import ./broadcast { Script, capture_of, damaged, packet, padded }
 
 test "a capture's bytes become its counts, its numbered pages and their rows" {
   content = concat([
@@ -22,4 +22,12 @@ test "a capture's bytes become its counts, its numbered pages and their rows" {
     RowRecord { capture_id: 9, page_number: 1, number: 2, text: padded("second copy") },
     RowRecord { capture_id: 9, page_number: 2, number: 0, text: padded("SPORT") },
   ]
+}
+
+test "a later copy of a row replaces the earlier one, even if it's blank" {
+  script: Script = [(1, 0, "NEWS"), (1, 2, "old"), (1, 1, "old"), (1, 2, "new"), (1, 1, "")]
+  decoded = decode(9, capture_of(script))
+  expect decoded.rows.map(row => "{row.number}={row.text.trim()}").sorted()
+    == ["0=NEWS", "1=", "2=new"]
+  expect decoded.counts.discarded_rows == 0
 }

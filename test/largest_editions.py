@@ -27,6 +27,12 @@ def one_page(ann):
     assert page["rows"][1] == {"number": 1, "text": "Rain".ljust(40), "copies": 119_046, "used": 119_046, "lost": 0}
 
 
+def one_showing(ann):
+    content = packet(1, 0, "P100") + (packet(1, 1, "R~in") + packet(1, 1, "~ain")) * 119_047
+    [page] = check(ann, keep(ann, content), content, 1, 4)
+    assert page["rows"][1] == {"number": 1, "text": "Rain".ljust(40), "copies": 238_094, "used": 238_094, "lost": 0}
+
+
 def only_headers(ann):
     content = b"".join(packet(1, 0, f"{n:06}") for n in range(MAX_PACKETS, 0, -1))
     capture = keep(ann, content)
@@ -77,7 +83,7 @@ def ghost_pages(ann):
 
 def main():
     with new_archive():
-        for case in [one_page, only_headers, noisy_evening, ghost_pages]:
+        for case in [one_page, one_showing, only_headers, noisy_evening, ghost_pages]:
             case(add_archivist(case.__name__))
 
 
