@@ -2191,3 +2191,22 @@ test "an edition that was waiting before replaced copies counted is made with th
     expect mended_rows_in(admin().get("/captures/1/edition/pages/1")) == mended_from_both
   })
 }
+
+// ## The health check
+
+fn health() -> Int { anonymous().get("/healthz").status() }
+
+test "/healthz gets 503 while the database is cut off, and 200 once it's back" {
+  with_server(() => {
+    ann = add_archivist("ann")
+    expect health() == 200
+
+    scenarios.set_peer("sql", :down)
+    wait(10s)
+    expect ann.get("/captures").status() == 503 and health() == 503
+
+    scenarios.set_peer("sql", :ok)
+    wait(10s)
+    expect health() == 200 and anonymous().get("/healthz").body == "ok"
+  })
+}
