@@ -1,0 +1,40 @@
+#!/usr/bin/env python3
+"""/healthz gets 200 throughout, while five archivists each upload the largest capture, have it decoded
+and its edition made, and run six of its downloads at once."""
+import time
+from concurrent.futures import ThreadPoolExecutor
+
+from archive import capture_of, keep
+from editions import ask
+from service import add_archivist, body_of, call, running, wait_until
+
+
+def keep_busy():
+    content, tokens = capture_of(9_920), [add_archivist(f"archivist {n}") for n in range(5)]
+
+    def add(token):
+        capture = keep(token, content)
+        ask(token, capture, 1, 12)
+        wait_until(lambda: b'"ready"' in body_of(call(token, "GET", f"{capture}/edition")))
+        return [(token, f"{capture}/{sheet}") for sheet in ["pages.csv", "edition/pages.csv"] * 3]
+
+    def count_lines(download):
+        token, path = download
+        return body_of(call(token, "GET", path)).count(b"\n")
+
+    with ThreadPoolExecutor(30) as pool:
+        downloads = [download for own in pool.map(add, tokens) for download in own]
+        assert list(pool.map(count_lines, downloads)) == [238_081] * 30
+
+
+def main():
+    with running(), ThreadPoolExecutor() as pool:
+        work, statuses = pool.submit(keep_busy), []
+        while not work.done():
+            statuses.append(call("", "GET", "/healthz")[0])
+            time.sleep(0.05)
+        work.result()
+        assert set(statuses) == {200}, statuses
+
+
+main()
