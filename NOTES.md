@@ -37,6 +37,8 @@ None.
 19. A page that's kept has the same sources and rows as it would have with `min_showings` 1.
 20. A request with a query name that its route doesn't take changes nothing.
 21. Every copy of a row that joined one of a page's showings takes part in mending it, and no other does.
+22. `/healthz` gets 503 within 10 seconds of the database refusing or dropping its connections, and 200
+    within 10 seconds of its return. A server that's only busy still gets 200.
 
 ## Other rules
 - A capture is a run of 42-byte packets, and each byte has odd parity.
@@ -88,3 +90,6 @@ None.
   the body and the key. An address that has no route still gets 404 or 405.
 - A query's names are percent-decoded, and their case matters. An empty name, as in `?=1`, gets 400,
   but a spare `&` doesn't. `HEAD` takes the same names as `GET`.
+- `/healthz` also gets 503 if the database is silent for 3 seconds. It only tries a read, so a database
+  that refuses writes still gets 200. It uses the requests' pool, so `SQL_POOL` has to be at least 2 for
+  it to get past a long save or download.

@@ -101,7 +101,7 @@ a vote, so one showing that repeats a row can outvote the other showings, or its
 | `POST /accounts`, `POST /accounts/:id/token` | Staff add an `archivist` or `staff` account, and replace its token |
 | `GET /accounts` | Staff list every account's `id`, `name`, `role` and `has_token`, which says whether a token that was issued for it still works |
 | `DELETE /accounts/:id/token` | Staff end an account's token. It keeps its captures, and a new token opens it again |
-| `GET /healthz` | Whether the server is up. Only this needs no token |
+| `GET /healthz` | 200 `ok` if the server can reach its database, even when it's busy, and otherwise 503, with no detail. It follows a change within 10 seconds. Only this needs no token |
 
 A list takes `limit`, up to 100, and `after`, which is the last reply's `next`. An edition's pages and
 download get 404 if none was asked for, and 409 `not_ready` while it's waiting.
@@ -247,6 +247,8 @@ written and read under the right key are only tested.
 - That an edition from before there was a `min_showings` has 1, whether it was ready or still waiting.
 - That an edition which an older build made from each showing's last copies stays until you ask again,
   and that one which it left waiting is made from every copy.
+- That `/healthz` follows the database through simulated outages, and stays at 200 while it's only busy.
+  test/busy_health.py tries that with five archivists' largest uploads, jobs and downloads.
 - That a key stands for one file for a day, through races, crashes and deletions. A test compares long
   runs of uploads and deletions with a model.
 - Where the usual download puts a `'`, and the limits on uploads.

@@ -59,7 +59,7 @@ fn add_routes(edit router: http.Router<Bearer>) {
   edition_downloads.add_routes(edit router)
   router.background(decoding.run)
   router.background(edition_job.run)
-  router.health("/healthz", () => true)
+  router.health("/healthz", database.is_reachable)
 }
 
 // HOSTS lists the names that the server answers to, and DATABASE_URL names the database.
