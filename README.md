@@ -50,7 +50,12 @@ bit makes the number of ones odd.
 
 A decoded capture counts what's on no page: `discarded_rows` came before any header in their
 magazine, `unreadable_packets` failed the parity check in byte 0 or 1, and `trailing_bytes` are what
-there was of a last packet that was cut short.
+is left after the last whole packet, as when a recording was cut short.
+
+**A byte that's lost or added, or a start in mid-packet, spoils all that follows,** and can put stray rows
+on the pages that are open. Packets have no mark to find them by, so they're always taken every 42 bytes
+from the file's start. A `trailing_bytes` other than 0 may be the only sign, even with `unreadable_packets`
+at 0. And if the file's size still comes to a multiple of 42, there may be no sign at all.
 
 **If `unreadable_packets` isn't 0, a page may show another's rows.** If a packet that was left out
 was a header, nothing closes the page before it in that magazine. The next page's rows then join

@@ -747,6 +747,26 @@ test "if a header's address is damaged, its rows join the page before, and can r
   })
 }
 
+test "a lost byte spoils all that follows, and puts a stray row on the open page" {
+  var content = capture_of([
+    (1, 0, "P100"),
+    (1, 1, "News"),
+    (1, 0, "P101"),
+    (1, 1, "Sport"),
+    (1, 0, "P102"),
+    (1, 1, "Rain"),
+  ])
+  expect content.remove(48) == ' '  // the first space after News
+  with_server(() => {
+    ann = add_archivist("ann")
+    capture = "/captures/{upload_and_wait(ann, content)}"
+    counts = ann.get(capture)
+    expect counts.int_at("pages") == 1 and counts.int_at("discarded_rows") == 2
+    expect counts.int_at("unreadable_packets") == 0 and counts.int_at("trailing_bytes") == 41
+    expect listed(ann.get("{capture}/pages/1"), "rows", ["number"]) == ["0", "1", "83"]
+  })
+}
+
 test "pages are listed in the order of their headers, a few at a time or by magazine" {
   with_server(() => {
     ann = add_archivist("ann")
