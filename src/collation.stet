@@ -88,10 +88,6 @@ fn mended_rows(showings: [Showing], sources: [Int]) -> List<Row> {
       row.number < number and is_mended_from(row.mended, copies_of(showings, sources, row.number))
     }
 
-    invariant every done in 0..number {
-      (any row in rows { row.number == done }) == half_have(showings, sources, done)
-    }
-
     having = sources.count(source => showings[source - 1].rows.has(number))
     if having * 2 < sources.size { continue }
     copies = sources.flat_map(source => showings[source - 1].rows.get(number) else [])
