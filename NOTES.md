@@ -86,6 +86,7 @@ None.
   goes on from that number in the new one.
 - A try at making an edition has 30 minutes, and deleting its capture waits for its save, as with
   decoding. Asking for another doesn't wait for it.
+- A download gives way to other requests, and gets 503 if the server is too busy to start it for 5 seconds.
 - A query's names are judged just after the token, and before the caller's role, the ids in the path,
   the body and the key. An address that has no route still gets 404 or 405.
 - A query's names are percent-decoded, and their case matters. An empty name, as in `?=1`, gets 400,

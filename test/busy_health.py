@@ -9,6 +9,16 @@ from editions import ask
 from service import add_archivist, body_of, call, running, wait_until
 
 
+def count_lines(download):
+    """A download has low priority, so on a crowded machine it may be turned away before it starts."""
+    token, path = download
+    for _ in range(20):
+        status, body = call(token, "GET", path)
+        if not (status == 503 and b"timed out before it started" in body):
+            break
+    return body_of((status, body)).count(b"\n")
+
+
 def keep_busy():
     content, tokens = capture_of(9_920), [add_archivist(f"archivist {n}") for n in range(5)]
 
@@ -17,10 +27,6 @@ def keep_busy():
         ask(token, capture, 1, 12)
         wait_until(lambda: b'"ready"' in body_of(call(token, "GET", f"{capture}/edition")))
         return [(token, f"{capture}/{sheet}") for sheet in ["pages.csv", "edition/pages.csv"] * 3]
-
-    def count_lines(download):
-        token, path = download
-        return body_of(call(token, "GET", path)).count(b"\n")
 
     with ThreadPoolExecutor(30) as pool:
         downloads = [download for own in pool.map(add, tokens) for download in own]
