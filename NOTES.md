@@ -91,6 +91,6 @@ None.
   the body and the key. An address that has no route still gets 404 or 405.
 - A query's names are percent-decoded, and their case matters. An empty name, as in `?=1`, gets 400,
   but a spare `&` doesn't. `HEAD` takes the same names as `GET`.
-- `/healthz` also gets 503 if the database is silent for 3 seconds. It only tries a read, so a database
+- `/healthz` also gets 503 if the database is silent for 4 seconds. It only tries a read, so a database
   that refuses writes still gets 200. It uses the requests' pool, so `SQL_POOL` has to be at least 2 for
   it to get past a long save or download.

@@ -7,7 +7,7 @@ import server/jobs_sql
 // The pool keeps two connections for statements outside a transaction, so this doesn't wait behind
 // uploads, saves or downloads.
 pub fn is_reachable() -> Bool {
-  tasks.limit_waits(3s, () => db.one<Int>("select 1") == 1) catch _ { false }
+  tasks.limit_waits(4s, () => db.one<Int>("select 1") == 1) catch _ { false }
 }
 
 pub type Migrations {}
