@@ -79,3 +79,30 @@ pub const sent_twice: Script = [
   (1, 3, "old"),
   (1, 3, "n~w"),
 ]
+
+// Three pages in two magazines, among everything that can go wrong in a capture.
+pub fn evening() -> List<u8> {
+  concat([
+    packet(1, 5, "before any header"),
+    packet(1, 0, "NEWS"),
+    packet(2, 5, "before its own header"),
+    packet(1, 2, "first copy"),
+    packet(2, 0, "SPORT"),
+    damaged(packet(1, 1, "rainXtoday"), 6),
+    packet(2, 1, "=1+1, \"a draw\""),
+    damaged(packet(2, 2, "no address"), 0),
+    packet(1, 2, "second copy"),
+    packet(1, 0, "WEATHER"),
+    packet(2, 10, "still sport"),
+    "cut",
+  ])
+}
+
+// What CSV, JSON, a spreadsheet or a Postgres array might take for something other than text.
+pub table Words | text: Str {
+  blank         | ""
+  formula       | "=1;-a,@b"
+  quoted        | `'=a "b", 'c'`
+  escapes       | `\N \. \\ {NULL} %s $1`
+  indented      | "   007"
+}

@@ -1,8 +1,6 @@
 // These tests run the real server beside an empty database, on a simulated network and clock.
 import csv
 import error
-import json
-import keys { FakeKeys }
 import multipart
 import random
 import sql
@@ -10,48 +8,24 @@ import tasks
 import server/access_test { Customer }
 import server/db { Schema }
 import server/scenarios {
-  Reply, TestClient, anonymous, as_user, becomes_true, kill, move_clock, start, wait,
+  Reply, TestClient, anonymous, becomes_true, kill, move_clock, start, wait,
 }
 import server/test_db
 import server/two_worlds
 import ./access
-import ./broadcast { Script, capture_of, damaged, packet, padded, repeats, sent_twice, with_ghost }
+import ./broadcast {
+  Words, capture_of, damaged, evening, packet, padded, repeats, sent_twice, with_ghost,
+}
 import ./plain_edition
-
-with scenarios
-
-const admin_token: Str = "the admin's token for tests"
-
-// The test database accepts any client, so its password is empty.
-with Keys, KeyChecks =
-  FakeKeys.with_keys([("DATABASE_URL", "".bytes), ("ADMIN_TOKEN", admin_token.bytes)])
-
-fn with_server(scene: fn()) { test_db.run(main, database.Migrations.steps, scene) }
-
-fn with_token(name: Str, token: Str) -> TestClient {
-  as_user(name).with_header("authorization", "Bearer {token}")
+import ./scenes/helpers {
+  KeyHeader, add_archivist, add_staff, admin, ann_with, ask_for_edition, ask_with_minimum, count_of,
+  expect_edition, expect_within_a_second, headings_in, issue_token, listed, make_edition,
+  make_with_minimum, mended_from_both, mended_rows_in, outcome, post_form, read_edition, rows_of,
+  run_sql, saved_captures, send_form, upload, upload_and_wait, wait_for_decoding, wait_for_edition,
+  wait_for_jobs, while_holding, with_key, with_server, with_token,
 }
 
-fn admin() -> TestClient { with_token("admin", admin_token) }
-
-fn add_archivist(name: Str) -> TestClient {
-  body = json.object().text("name", name).text("role", "archivist").finish()
-  id = admin().post("/accounts", body).int_at("id")
-  with_token(name, admin().post("/accounts/{id}/token", "").text_at("token"))
-}
-
-fn send_form(client: TestClient, form: multipart.EncodedForm) -> Reply {
-  client.with_header("content-type", form.content_type)
-    .call_with_bytes("POST", "/captures", form.body)
-}
-
-fn post_form(client: TestClient, parts: [multipart.Part]) -> Reply {
-  send_form(client, multipart.encode(parts) catch e { panic("{e}") })
-}
-
-fn upload(client: TestClient, content: [u8], file_name: Str = "evening.cap") -> Reply {
-  post_form(client, [:file("capture", file_name, "", content)])
-}
+with main
 
 test "only staff hand out tokens, and a new token ends the last one" {
   with_server(() => {
@@ -80,14 +54,6 @@ test "staff can't reach someone's captures as themselves, but can issue a token 
     // So Ann would notice, but the admin wouldn't.
     expect ann.get("/captures").status() == 401 and admin().get("/captures").status() == 200
   })
-}
-
-fn add_staff(by: TestClient, name: Str) -> Int {
-  by.post("/accounts", json.object().text("name", name).text("role", "staff").finish()).int_at("id")
-}
-
-fn issue_token(by: TestClient, id: Int) -> TestClient {
-  with_token("account {id}", by.post("/accounts/{id}/token", "").text_at("token"))
 }
 
 fn accounts_in(reply: Reply) -> List<Text> {
@@ -301,11 +267,6 @@ test "an upload needs one file, with a name that can be saved" {
   })
 }
 
-// Its status, and its code if it's a conflict.
-fn outcome(reply: Reply) -> Text {
-  if reply.status() == 409 { "409 {reply.text_at("code")}" } else { "{reply.status()}" }
-}
-
 // Each form that `upload` sends has a boundary of its own.
 test "under a used key, only the same bytes with the same name are already done" {
   with_server(() => {
@@ -373,7 +334,7 @@ test "an upload's key is judged after its form is read, and before the limits" {
     insert into capture (archivist_id, file_name, content)
     select 1, 'a', '' from generate_series(1, 999)
     """
-  test_db.run(main, database.Migrations.steps, inserts: [all_but_one], () => {
+  with_server(inserts: [all_but_one], () => {
     expect upload(admin().with_header("idempotency-key", " "), "").text_at("code") == "odd_key"
 
     keyed = with_key(admin(), :monday)
@@ -418,13 +379,8 @@ table File   | file_name: Str | content: Str {
   empty      | "mon.cap"      | ""
 }
 
-type KeyHeader = absent | monday | tuesday
-
-fn with_key(client: TestClient, key: KeyHeader) -> TestClient {
-  client.with_header("idempotency-key", if key is :absent { "" } else { key.name })
-}
-
 type KeyUse = sent(File) | deleted(Int)
+
 data Kept { id: Int, file: File }
 
 // What one archivist has, by the rules in NOTES.md.
@@ -494,15 +450,6 @@ test "whatever keys were used for, an upload is done only if that file was saved
   })
 }
 
-// Each one's archivist, id, name and content.
-fn saved_captures() -> List<Text> {
-  test_db.rows("""
-    select concat_ws(' ', archivist_id, id, file_name, encode(content, 'escape'))
-    from capture order by id
-    """)
-    .filter_map(row => copy row[0])
-}
-
 test "of two files that are each sent twice at once under one key, one is saved" {
   set_time_limit(5m)
   with_server(() => {
@@ -534,40 +481,6 @@ test "whatever fails, a key stands for the one file that was saved under it" {
     expect (size, other, again) is (1, "409 key_reused", "409 already_done")
       | (2, "202", "409 key_reused")
   })
-}
-
-// Three pages in two magazines, among everything that can go wrong in a capture.
-fn evening() -> List<u8> {
-  concat([
-    packet(1, 5, "before any header"),
-    packet(1, 0, "NEWS"),
-    packet(2, 5, "before its own header"),
-    packet(1, 2, "first copy"),
-    packet(2, 0, "SPORT"),
-    damaged(packet(1, 1, "rainXtoday"), 6),
-    packet(2, 1, "=1+1, \"a draw\""),
-    damaged(packet(2, 2, "no address"), 0),
-    packet(1, 2, "second copy"),
-    packet(1, 0, "WEATHER"),
-    packet(2, 10, "still sport"),
-    "cut",
-  ])
-}
-
-fn wait_for_decoding(client: TestClient, id: Int) {
-  expect becomes_true(10m, () => client.get("/captures/{id}").text_at("status") == "decoded")
-}
-
-// Returns the capture's id.
-fn upload_and_wait(client: TestClient, content: [u8]) -> Int {
-  id = upload(client, content).int_at("id")
-  wait_for_decoding(client, id)
-  id
-}
-
-fn count_of(query: Sql) -> Int {
-  [[some(count)]] = test_db.rows(query) else panic("one value")
-  count.to_int() else panic("a number")
 }
 
 test "a capture is decoded in the background, and what was left out is counted" {
@@ -621,7 +534,7 @@ test "whatever fails, a capture is saved once and decoded whole" {
 test "a capture whose rows are refused for a month shows none of its pages, and is decoded in the end" {
   set_time_limit(5m)
   refuse_rows: Sql = "alter table page_row add constraint refused check (number < 10)"
-  test_db.run(main, database.Migrations.steps, inserts: [refuse_rows], () => {
+  with_server(inserts: [refuse_rows], () => {
     id = upload(admin(), evening()).int_at("id")
     for _ in 0..30 {
       wait(2s)
@@ -646,7 +559,7 @@ test "a job that's run again after its pages were saved changes nothing, and end
     create function refuse() returns trigger language plpgsql as 'begin raise ''kept''; end';
     create trigger kept before delete on st_call for each row execute function refuse()
     """
-  test_db.run(main, database.Migrations.steps, inserts: [keep_job], () => {
+  with_server(inserts: [keep_job], () => {
     capture = "/captures/{upload_and_wait(admin(), evening())}"
     saved = [capture, "{capture}/pages.csv"].map(path => copy admin().get(path).body)
     expect becomes_true(10m, () => count_of("select tries from st_jobs") >= 2)
@@ -658,21 +571,6 @@ test "a job that's run again after its pages were saved changes nothing, and end
     expect becomes_true(1h, () => count_of("select count(*) from st_jobs") == 0)
     expect [capture, "{capture}/pages.csv"].map(path => copy admin().get(path).body) == saved
   })
-}
-
-// Runs `f` while the test has `lock`. A statement takes none of a scene's time, so making it wait
-// for a lock is the way to slow it down.
-fn while_holding(lock: Sql, f: fn()) {
-  var holder = test_db.of_scene()
-  holder.idle_transaction_timeout = none
-  with db.Pool = db.new_pool(), db.Db = holder {
-    db.transaction_no_retry(tx => {
-      _ = tx.execute_and_count(db.unchecked(lock))
-      f()
-    }) catch e {
-      panic("{e}")
-    }
-  }
 }
 
 // Each is a point in a capture's save, as the start of a trigger that runs there.
@@ -693,7 +591,7 @@ test "a save that's slow at any point isn't begun again" {
     as 'begin perform nextval(''visits''), pg_advisory_xact_lock(1); return null; end';
     {point} for each row execute function hold()
     """
-  test_db.run(main, database.Migrations.steps, inserts: [hold], () => {
+  with_server(inserts: [hold], () => {
     while_holding("select pg_advisory_xact_lock(1)", () => {
       expect upload(admin(), packet(1, 0, "NEWS")).status() == 202
       wait(delay)
@@ -704,17 +602,6 @@ test "a save that's slow at any point isn't begun again" {
     expect rows_of(admin(), 1, 1) == ["0 {padded("NEWS")}"]
     expect count_of("select last_value from visits") == 1
   })
-}
-
-// Each item of the list at `path`, as the text of its `fields`.
-fn listed(reply: Reply, path: Str, fields: [Str]) -> List<Text> {
-  List.filled_by(reply.int_at("{path}.size"), at => {
-    fields.map(field => reply.text_at("{path}.{at}.{field}")).join(" ")
-  })
-}
-
-fn rows_of(client: TestClient, id: Int, page: Int) -> List<Text> {
-  listed(client.get("/captures/{id}/pages/{page}"), "rows", ["number", "text"])
 }
 
 test "each page has its own rows, in order and forty characters wide" {
@@ -793,7 +680,7 @@ test "pages and rows come in order, however they're stored" {
     set decoded_at = now(), pages = 2, discarded_rows = 0, unreadable_packets = 0, trailing_bytes = 0;
     analyze page, page_row
     """
-  test_db.run(main, database.Migrations.steps, inserts: [backward], () => {
+  with_server(inserts: [backward], () => {
     expect listed(admin().get("/captures/1/pages"), "items", ["number", "magazine", "header"])
       == ["1 8 {padded("C")}", "2 3 {padded("A")}"]
     expect rows_of(admin(), 1, 1) == ["0 {padded("C")}", "1 {padded("B")}"]
@@ -805,7 +692,7 @@ test "pages and rows come in order, however they're stored" {
 test "a capture that's still waiting has no pages to show" {
   // It's the admin's, and has no job, so it stays waiting.
   waiting: Sql = "insert into capture (archivist_id, file_name, content) values (1, 'a', '')"
-  test_db.run(main, database.Migrations.steps, inserts: [waiting], () => {
+  with_server(inserts: [waiting], () => {
     for path in ["/captures/1/pages", "/captures/1/pages/1", "/captures/1/pages.csv"] {
       expect admin().get(path).status() == 409 and admin().get(path).contains("not_decoded")
     }
@@ -894,16 +781,8 @@ table Number | value: u8 {
   last       | 127
 }
 
-// What CSV, JSON, a spreadsheet or a Postgres array might take for something other than text.
-table Words | text: Str {
-  blank     | ""
-  formula   | "=1;-a,@b"
-  quoted    | `'=a "b", 'c'`
-  escapes   | `\N \. \\ {NULL} %s $1`
-  indented  | "   007"
-}
-
 data Sent { magazine: Number, row: Number, words: Words }
+
 type Broadcast = List<Sent> where it.size <= 24
 
 // The sheet's lines, found by reading ahead from each header. It calls nothing of the decoder's.
@@ -1000,12 +879,6 @@ test "a capture that's deleted while it's being read is answered whole or not at
       expect reply.status() == 404 or reply.body == whole.body
     })
   })
-}
-
-fn expect_within_a_second(status: Int, call: fn() -> Reply) {
-  began = Clock.monotonic()
-  expect call().status() == status
-  expect Clock.monotonic() - began < 1s
 }
 
 test "deletions that wait for a capture to be saved don't hold up another archivist's pages" {
@@ -1136,7 +1009,7 @@ test "uploads at once can't pass the quota, and a deletion makes room" {
     insert into capture (archivist_id, file_name, content)
     select 1, 'a', '' from generate_series(1, 999)
     """
-  test_db.run(main, database.Migrations.steps, inserts: [all_but_one], () => {
+  with_server(inserts: [all_but_one], () => {
     expect tasks.map_index(3, _ => upload(admin(), "").status()).sorted() == [202, 409, 409]
     expect upload(add_archivist("ann"), "").status() == 202
     expect admin().delete("/captures/1").status() == 204
@@ -1194,7 +1067,7 @@ test "pages that were saved before they named an archivist are still theirs alon
     insert into page values (1, 1, 7), (2, 1, 8);
     insert into page_row values (1, 1, 0, rpad('ANN', 40)), (2, 1, 0, rpad('ADMIN', 40))
     """
-  test_db.run(main, database.Migrations.steps[..6], inserts: [saved], () => {
+  with_server(database.Migrations.steps[..6], inserts: [saved], () => {
     ann = with_token("ann", admin().post("/accounts/2/token", "").text_at("token"))
     expect rows_of(ann, 1, 1) == ["0 {padded("ANN")}"]
     expect rows_of(admin(), 2, 1) == ["0 {padded("ADMIN")}"]
@@ -1264,30 +1137,6 @@ test "each route keeps archivists apart" {
 
 // ## Editions
 
-fn ask_for_edition(client: TestClient, id: Int, from: Int = 1, to: Int = 4) -> Reply {
-  client.post("/captures/{id}/edition", json.object().put("from", from).put("to", to).finish())
-}
-
-// Returns its `from`, `to`, `pages` and `unlabeled`.
-fn wait_for_edition(client: TestClient, id: Int) -> List<Int> {
-  path = "/captures/{id}/edition"
-  expect becomes_true(10m, () => client.get(path).text_at("status") == "ready")
-  summary = client.get(path)
-  ["from", "to", "pages", "unlabeled"].map(field => summary.int_at(field))
-}
-
-fn make_edition(client: TestClient, id: Int, from: Int = 1, to: Int = 4) -> List<Int> {
-  expect ask_for_edition(client, id, from, to).status() == 202
-  wait_for_edition(client, id)
-}
-
-// Her capture's id is 1.
-fn ann_with(script: Script) -> TestClient {
-  ann = add_archivist("ann")
-  expect upload_and_wait(ann, capture_of(script)) == 1
-  ann
-}
-
 test "an edition is made in the background, and leaves its capture as it was" {
   with_server(() => {
     ann = ann_with(repeats)
@@ -1339,7 +1188,7 @@ test "places that aren't a stretch of a header get 400, and leave the edition as
 
 test "a capture that's still waiting can't have an edition" {
   waiting: Sql = "insert into capture (archivist_id, file_name, content) values (1, 'a', '')"
-  test_db.run(main, database.Migrations.steps, inserts: [waiting], () => {
+  with_server(inserts: [waiting], () => {
     expect outcome(ask_for_edition(admin(), 1)) == "409 not_decoded"
     expect admin().get("/captures/1/edition").status() == 404
     expect read_edition(admin()) == Set.of(["404"])
@@ -1373,14 +1222,6 @@ test "deleting a capture deletes its edition, and no other" {
   })
 }
 
-fn headings_in(reply: Reply) -> List<Text> {
-  listed(reply, "items", ["number", "magazine", "label", "showings"])
-}
-
-fn mended_rows_in(page: Reply) -> List<Text> {
-  listed(page, "rows", ["number", "text", "copies", "used", "lost"])
-}
-
 test "an edition's pages are listed in order, a few at a time or by magazine" {
   with_server(() => {
     ann = ann_with(repeats)
@@ -1409,15 +1250,6 @@ test "an edition's page has its mended rows and its sources" {
       expect ann.get("/captures/1/edition/pages/{number}").status() == 404
     }
   })
-}
-
-// The routes that read the first capture's edition pages.
-const edition_reads: [Str] = [
-  "/captures/1/edition/pages", "/captures/1/edition/pages/1", "/captures/1/edition/pages.csv",
-]
-
-fn read_edition(client: TestClient) -> Set<Text> {
-  Set.of(edition_reads.map(path => outcome(client.get(path))))
 }
 
 test "only its archivist can ask for an edition or read it, and only once she has asked" {
@@ -1475,7 +1307,7 @@ test "a capture that was decoded before there were editions can have one" {
     update capture
     set decoded_at = now(), pages = 2, discarded_rows = 0, unreadable_packets = 0, trailing_bytes = 0
     """
-  test_db.run(main, database.Migrations.steps[..17], inserts: [saved], () => {
+  with_server(database.Migrations.steps[..17], inserts: [saved], () => {
     expect make_edition(admin(), 1) == [1, 4, 1, 0]
     expect mended_rows_in(admin().get("/captures/1/edition/pages/1"))
       == ["0 {padded("P100")} 2 2 0", "1 {padded("Rain")} 2 2 0"]
@@ -1522,28 +1354,6 @@ test "an empty capture's edition has no pages" {
     expect ann.get("/captures/1/edition/pages.csv?exact=true").body.lines()
       == ["page,magazine,label,row,text,copies,used,lost"]
   })
-}
-
-// Expects every route to show just this edition of the first capture.
-fn expect_edition(client: TestClient, script: Script, from: Int, to: Int, min_showings: Int = 1) {
-  plain = plain_edition.edition(script, from, to, min_showings)
-  expect wait_for_edition(client, 1) == [from, to, plain.pages.size, plain.unlabeled]
-  expect client.get("/captures/1/edition").int_at("min_showings") == min_showings
-
-  var headings = List<Text>(), lines = List<Text>()
-  for at, page in plain.pages {
-    heading = "{at + 1} {page.magazine} {page.label}"
-    rows =
-      page.rows.map(((number, row)) => "{number} {row.text} {row.copies} {row.used} {row.lost}")
-    shown = client.get("/captures/1/edition/pages/{at + 1}")
-    expect mended_rows_in(shown) == rows and shown.json_at("sources") == json.encode(page.sources)
-    headings.push("{heading} {page.sources.size}")
-    lines.append(rows.map(row => "{heading} {row}"))
-  }
-
-  expect headings_in(client.get("/captures/1/edition/pages")) == headings
-  sheet = csv.rows(client.get("/captures/1/edition/pages.csv?exact=true").body, ',')
-  expect sheet[1..].map(cells => cells.join(" ")) == lines
 }
 
 test "whatever is broadcast, each route shows the edition that the plain model makes" {
@@ -1599,16 +1409,6 @@ test "ten of an archivist's slow requests run at once, and the rest give up afte
   })
 }
 
-fn run_sql(statement: Sql) {
-  with db.Pool = db.new_pool(), db.Db = test_db.of_scene() {
-    _ = db.execute(db.unchecked(statement)) catch e { panic("{e}") }
-  }
-}
-
-fn wait_for_jobs() {
-  expect becomes_true(1h, () => count_of("select count(*) from st_jobs") == 0)
-}
-
 // So a save fails if its places are 1 and 2.
 const refuse_short_labels: Sql =
   "alter table edition_page add constraint refused check (char_length(label) <> 2)"
@@ -1616,7 +1416,7 @@ const refuse_short_labels: Sql =
 test "an edition that's replaced during its save is never shown, however long the next one takes" {
   set_time_limit(5m)
   (from, to) = each((1, 4), (2, 2))  // Each differs from the next request in just one place.
-  test_db.run(main, database.Migrations.steps, inserts: [refuse_short_labels], () => {
+  with_server(inserts: [refuse_short_labels], () => {
     ann = ann_with(repeats)
     while_holding("lock table edition_row", () => {
       expect ask_for_edition(ann, 1, from, to).status() == 202
@@ -1641,7 +1441,7 @@ test "an edition that's replaced during its save is never shown, however long th
 
 test "a job that's tried again after a later edition was made leaves that alone, and ends" {
   set_time_limit(5m)
-  test_db.run(main, database.Migrations.steps, inserts: [refuse_short_labels], () => {
+  with_server(inserts: [refuse_short_labels], () => {
     ann = ann_with(repeats)
     expect ask_for_edition(ann, 1, 1, 2).status() == 202
     expect becomes_true(1m, () => count_of("select max(tries) from st_jobs") >= 2)
@@ -1678,7 +1478,7 @@ test "a slow save of an edition isn't begun again, and two requests for it make 
     as 'begin perform nextval(''visits''), pg_advisory_xact_lock(1); return null; end';
     create trigger held after insert on edition_row for each row execute function hold()
     """
-  test_db.run(main, database.Migrations.steps, inserts: [hold], () => {
+  with_server(inserts: [hold], () => {
     ann = ann_with([(1, 0, "P100")])
     while_holding("select pg_advisory_xact_lock(1)", () => {
       for _ in 0..2 { expect ask_for_edition(ann, 1).status() == 202 }
@@ -1823,21 +1623,6 @@ test "an edition's pages and rows come in order, however they're stored" {
 
 // ## Pages that were seen too seldom
 
-// Asks for an edition of the first capture.
-fn ask_with_minimum(client: TestClient, min_showings: Int, to: Int = 4) -> Reply {
-  body = json.object().put("from", 1).put("to", to).put("min_showings", min_showings).finish()
-  client.post("/captures/1/edition", body)
-}
-
-// Returns its `pages` and `unlabeled`.
-fn make_with_minimum(client: TestClient, min_showings: Int) -> List<Int> {
-  accepted = ask_with_minimum(client, min_showings)
-  expect accepted.status() == 202
-  expect accepted.body
-    == "\{\"from\":1,\"to\":4,\"min_showings\":{min_showings},\"status\":\"waiting\"}"
-  copy wait_for_edition(client, 1)[2..]
-}
-
 test "a page with too few showings is left out of the edition, but not out of its capture" {
   with_server(() => {
     ann = ann_with(with_ghost)
@@ -1929,7 +1714,7 @@ const older_edition: Sql = """
   """
 
 test "an edition that was ready before there was a min_showings has 1, and is as it was" {
-  test_db.run(main, database.Migrations.steps[..18], inserts: [older_edition], () => {
+  with_server(database.Migrations.steps[..18], inserts: [older_edition], () => {
     expect admin().get("/captures/1/edition").body
       == `{"from":1,"to":4,"min_showings":1,"status":"ready","pages":3,"unlabeled":1}`
     expect_edition(admin(), with_ghost, 1, 4, 1)
@@ -1943,7 +1728,7 @@ test "an edition that was waiting before there was a min_showings is made with 1
     values ('editions/members', '4e2e3152-f4a1-4861-964c-11cf3e90e64a', '1',
       '\{"capture_id":1,"places":\{"from":1,"to":3}}', 0, 0)
     """
-  test_db.run(main, database.Migrations.steps[..18], inserts: [older_edition, asked], () => {
+  with_server(database.Migrations.steps[..18], inserts: [older_edition, asked], () => {
     expect_edition(admin(), with_ghost, 1, 3, 1)
   })
 }
@@ -2123,13 +1908,6 @@ test "every route takes just its own names in a query, and any other changes not
 
 // ## Rows that a showing sent more than once
 
-const mended_from_both: List<Text> = [
-  "0 {padded("P100")} 1 1 0",
-  "1 {padded("News")} 2 2 0",
-  "2 {padded("Rain")} 2 2 0",
-  "3 {padded("n w")} 2 1 1",
-]
-
 test "a copy that's replaced on the capture's own page still mends the edition's row" {
   with_server(() => {
     ann = ann_with(sent_twice)
@@ -2191,7 +1969,7 @@ const edition_of_last_copies: Sql = """
   """
 
 test "an edition that was ready before replaced copies counted stays until it's asked for again" {
-  test_db.run(main, database.Migrations.steps, inserts: [edition_of_last_copies], () => {
+  with_server(inserts: [edition_of_last_copies], () => {
     wait(10s)
     expect mended_rows_in(admin().get("/captures/1/edition/pages/1"))[1] == "1 {padded("")} 1 1 4"
     _ = make_edition(admin(), 1)
@@ -2206,7 +1984,7 @@ test "an edition that was waiting before replaced copies counted is made with th
     values ('editions/members', '4e2e3152-f4a1-4861-964c-11cf3e90e64a', '1',
       '\{"capture_id":1,"places":\{"from":1,"to":4},"min_showings":1}', 0, 0)
     """
-  test_db.run(main, database.Migrations.steps, inserts: [edition_of_last_copies, asked], () => {
+  with_server(inserts: [edition_of_last_copies, asked], () => {
     _ = wait_for_edition(admin(), 1)
     expect mended_rows_in(admin().get("/captures/1/edition/pages/1")) == mended_from_both
   })
@@ -2281,7 +2059,7 @@ test "/healthz gets 200 within 10 seconds of a failover that leaves the old conn
 
 test "/healthz gets 200 while slow jobs, uploads and downloads have every connection that they can" {
   set_time_limit(5m)
-  test_db.run(main, database.Migrations.steps, settings: ["SQL_POOL={each(16, 4, 2)}"], () => {
+  with_server(settings: ["SQL_POOL={each(16, 4, 2)}"], () => {
     archivists = List.filled_by(5, at => add_archivist("archivist {at}"))
     ids = archivists.map(archivist => upload_and_wait(archivist, evening()))
     _ = tasks.all(

@@ -1,0 +1,237 @@
+// What the scenes in this folder share. A scene runs the real server beside an empty database, on a
+// simulated network and clock.
+import csv
+import json
+import multipart
+import sql
+import server/db { Schema }
+import server/scenarios { Reply, TestClient, as_user, becomes_true }
+import server/test_db
+import ../broadcast { Script, capture_of, evening, padded }
+import ../database
+import ../main { admin_token }
+import ../plain_edition
+
+// ## The server
+
+// The database has had `migrations`, and then `inserts`, when the server starts on it.
+pub fn with_server(
+  migrations: [db.Step] = database.Migrations.steps,
+  inserts: [Sql] = [],
+  settings: [Str] = [],
+  scene: fn(),
+) {
+  test_db.run(main.main, migrations, settings: settings, inserts: inserts, scene)
+}
+
+// ## Clients
+
+pub fn with_token(name: Str, token: Str) -> TestClient {
+  as_user(name).with_header("authorization", "Bearer {token}")
+}
+
+pub fn admin() -> TestClient { with_token("admin", admin_token) }
+
+pub fn add_archivist(name: Str) -> TestClient {
+  body = json.object().text("name", name).text("role", "archivist").finish()
+  id = admin().post("/accounts", body).int_at("id")
+  with_token(name, admin().post("/accounts/{id}/token", "").text_at("token"))
+}
+
+pub fn add_staff(by: TestClient, name: Str) -> Int {
+  by.post("/accounts", json.object().text("name", name).text("role", "staff").finish()).int_at("id")
+}
+
+pub fn issue_token(by: TestClient, id: Int) -> TestClient {
+  with_token("account {id}", by.post("/accounts/{id}/token", "").text_at("token"))
+}
+
+pub type KeyHeader = absent | monday | tuesday
+
+pub fn with_key(client: TestClient, key: KeyHeader) -> TestClient {
+  client.with_header("idempotency-key", if key is :absent { "" } else { key.name })
+}
+
+// ## Replies
+
+// Its status, and its code if it's a conflict.
+pub fn outcome(reply: Reply) -> Text {
+  if reply.status() == 409 { "409 {reply.text_at("code")}" } else { "{reply.status()}" }
+}
+
+// Each item of the list at `path`, as the text of its `fields`.
+pub fn listed(reply: Reply, path: Str, fields: [Str]) -> List<Text> {
+  List.filled_by(reply.int_at("{path}.size"), at => {
+    fields.map(field => reply.text_at("{path}.{at}.{field}")).join(" ")
+  })
+}
+
+pub fn expect_within_a_second(status: Int, call: fn() -> Reply) {
+  began = Clock.monotonic()
+  expect call().status() == status
+  expect Clock.monotonic() - began < 1s
+}
+
+// ## The database
+
+pub fn count_of(query: Sql) -> Int {
+  [[some(count)]] = test_db.rows(query) else panic("one value")
+  count.to_int() else panic("a number")
+}
+
+// Each one's archivist, id, name and content.
+pub fn saved_captures() -> List<Text> {
+  test_db.rows("""
+    select concat_ws(' ', archivist_id, id, file_name, encode(content, 'escape'))
+    from capture order by id
+    """)
+    .filter_map(row => copy row[0])
+}
+
+pub fn run_sql(statement: Sql) {
+  with db.Pool = db.new_pool(), db.Db = test_db.of_scene() {
+    _ = db.execute(db.unchecked(statement)) catch e { panic("{e}") }
+  }
+}
+
+pub fn wait_for_jobs() {
+  expect becomes_true(1h, () => count_of("select count(*) from st_jobs") == 0)
+}
+
+// Runs `f` while the test has `lock`. A statement takes none of a scene's time, so making it wait
+// for a lock is the way to slow it down.
+pub fn while_holding(lock: Sql, f: fn()) {
+  var holder = test_db.of_scene()
+  holder.idle_transaction_timeout = none
+  with db.Pool = db.new_pool(), db.Db = holder {
+    db.transaction_no_retry(tx => {
+      _ = tx.execute_and_count(db.unchecked(lock))
+      f()
+    }) catch e {
+      panic("{e}")
+    }
+  }
+}
+
+// ## Captures
+
+pub fn send_form(client: TestClient, form: multipart.EncodedForm) -> Reply {
+  client.with_header("content-type", form.content_type)
+    .call_with_bytes("POST", "/captures", form.body)
+}
+
+pub fn post_form(client: TestClient, parts: [multipart.Part]) -> Reply {
+  send_form(client, multipart.encode(parts) catch e { panic("{e}") })
+}
+
+pub fn upload(client: TestClient, content: [u8], file_name: Str = "evening.cap") -> Reply {
+  post_form(client, [:file("capture", file_name, "", content)])
+}
+
+pub fn wait_for_decoding(client: TestClient, id: Int) {
+  expect becomes_true(10m, () => client.get("/captures/{id}").text_at("status") == "decoded")
+}
+
+// Returns the capture's id.
+pub fn upload_and_wait(client: TestClient, content: [u8]) -> Int {
+  id = upload(client, content).int_at("id")
+  wait_for_decoding(client, id)
+  id
+}
+
+// Her capture's id is 1.
+pub fn ann_with(script: Script) -> TestClient {
+  ann = add_archivist("ann")
+  expect upload_and_wait(ann, capture_of(script)) == 1
+  ann
+}
+
+pub fn rows_of(client: TestClient, id: Int, page: Int) -> List<Text> {
+  listed(client.get("/captures/{id}/pages/{page}"), "rows", ["number", "text"])
+}
+
+// ## Editions
+
+pub fn ask_for_edition(client: TestClient, id: Int, from: Int = 1, to: Int = 4) -> Reply {
+  client.post("/captures/{id}/edition", json.object().put("from", from).put("to", to).finish())
+}
+
+// Asks for an edition of the first capture.
+pub fn ask_with_minimum(client: TestClient, min_showings: Int, to: Int = 4) -> Reply {
+  body = json.object().put("from", 1).put("to", to).put("min_showings", min_showings).finish()
+  client.post("/captures/1/edition", body)
+}
+
+// Returns its `from`, `to`, `pages` and `unlabeled`.
+pub fn wait_for_edition(client: TestClient, id: Int) -> List<Int> {
+  path = "/captures/{id}/edition"
+  expect becomes_true(10m, () => client.get(path).text_at("status") == "ready")
+  summary = client.get(path)
+  ["from", "to", "pages", "unlabeled"].map(field => summary.int_at(field))
+}
+
+pub fn make_edition(client: TestClient, id: Int, from: Int = 1, to: Int = 4) -> List<Int> {
+  expect ask_for_edition(client, id, from, to).status() == 202
+  wait_for_edition(client, id)
+}
+
+// Returns its `pages` and `unlabeled`.
+pub fn make_with_minimum(client: TestClient, min_showings: Int) -> List<Int> {
+  accepted = ask_with_minimum(client, min_showings)
+  expect accepted.status() == 202
+  expect accepted.body
+    == "\{\"from\":1,\"to\":4,\"min_showings\":{min_showings},\"status\":\"waiting\"}"
+  copy wait_for_edition(client, 1)[2..]
+}
+
+pub fn headings_in(reply: Reply) -> List<Text> {
+  listed(reply, "items", ["number", "magazine", "label", "showings"])
+}
+
+pub fn mended_rows_in(page: Reply) -> List<Text> {
+  listed(page, "rows", ["number", "text", "copies", "used", "lost"])
+}
+
+// The routes that read the first capture's edition pages.
+const edition_reads: [Str] = [
+  "/captures/1/edition/pages", "/captures/1/edition/pages/1", "/captures/1/edition/pages.csv",
+]
+
+pub fn read_edition(client: TestClient) -> Set<Text> {
+  Set.of(edition_reads.map(path => outcome(client.get(path))))
+}
+
+// Expects every route to show just this edition of the first capture.
+pub fn expect_edition(
+  client: TestClient,
+  script: Script,
+  from: Int,
+  to: Int,
+  min_showings: Int = 1,
+) {
+  plain = plain_edition.edition(script, from, to, min_showings)
+  expect wait_for_edition(client, 1) == [from, to, plain.pages.size, plain.unlabeled]
+  expect client.get("/captures/1/edition").int_at("min_showings") == min_showings
+
+  var headings = List<Text>(), lines = List<Text>()
+  for at, page in plain.pages {
+    heading = "{at + 1} {page.magazine} {page.label}"
+    rows =
+      page.rows.map(((number, row)) => "{number} {row.text} {row.copies} {row.used} {row.lost}")
+    shown = client.get("/captures/1/edition/pages/{at + 1}")
+    expect mended_rows_in(shown) == rows and shown.json_at("sources") == json.encode(page.sources)
+    headings.push("{heading} {page.sources.size}")
+    lines.append(rows.map(row => "{heading} {row}"))
+  }
+
+  expect headings_in(client.get("/captures/1/edition/pages")) == headings
+  sheet = csv.rows(client.get("/captures/1/edition/pages.csv?exact=true").body, ',')
+  expect sheet[1..].map(cells => cells.join(" ")) == lines
+}
+
+pub const mended_from_both: List<Text> = [
+  "0 {padded("P100")} 1 1 0",
+  "1 {padded("News")} 2 2 0",
+  "2 {padded("Rain")} 2 2 0",
+  "3 {padded("n w")} 2 1 1",
+]
