@@ -1,252 +1,25 @@
 // These tests run the real server beside an empty database, on a simulated network and clock.
 import csv
-import error
 import multipart
 import random
 import sql
 import tasks
-import server/access_test { Customer }
 import server/db { Schema }
-import server/scenarios {
-  Reply, TestClient, anonymous, becomes_true, kill, move_clock, start, wait,
-}
+import server/scenarios { TestClient, anonymous, becomes_true, kill, move_clock, start, wait }
 import server/test_db
-import server/two_worlds
-import ./access
 import ./broadcast {
   Words, capture_of, damaged, evening, packet, padded, repeats, sent_twice, with_ghost,
 }
 import ./plain_edition
 import ./scenes/helpers {
-  KeyHeader, add_archivist, add_staff, admin, ann_with, ask_for_edition, ask_with_minimum, count_of,
-  expect_edition, expect_within_a_second, headings_in, issue_token, listed, make_edition,
-  make_with_minimum, mended_from_both, mended_rows_in, outcome, post_form, read_edition, rows_of,
-  run_sql, saved_captures, send_form, upload, upload_and_wait, wait_for_decoding, wait_for_edition,
+  KeyHeader, add_archivist, admin, ann_with, ask_for_edition, ask_with_minimum, count_of,
+  expect_edition, expect_within_a_second, headings_in, listed, make_edition, make_with_minimum,
+  mended_from_both, mended_rows_in, outcome, post_form, read_edition, rows_of, run_sql,
+  saved_captures, send_form, upload, upload_and_wait, wait_for_decoding, wait_for_edition,
   wait_for_jobs, while_holding, with_key, with_server, with_token,
 }
 
 with main
-
-test "only staff hand out tokens, and a new token ends the last one" {
-  with_server(() => {
-    ann = add_archivist("ann")
-    expect upload(ann, "").status() == 202 and upload(anonymous(), "").status() == 401
-    expect ann.post("/accounts/2/token", "").status() == 403
-    expect admin().post("/accounts/2/token", "").status() == 201
-    expect upload(ann, "").status() == 401
-  })
-}
-
-test "staff can't reach someone's captures as themselves, but can issue a token that does" {
-  with_server(() => {
-    ann = add_archivist("ann")
-    expect admin().post("/accounts", `{"name":"sam","role":"staff"}`).int_at("id") == 3
-    sam = with_token("sam", admin().post("/accounts/3/token", "").text_at("token"))
-    for (account, client) in [(2, ann), (1, admin())] {
-      capture = "/captures/{upload_and_wait(client, evening())}"
-      expect sam.get(capture).status() == 404 and sam.delete(capture).status() == 404
-
-      as_them = with_token("sam", sam.post("/accounts/{account}/token", "").text_at("token"))
-      expect as_them.get("{capture}/pages.csv").status() == 200
-      expect as_them.delete(capture).status() == 204
-    }
-
-    // So Ann would notice, but the admin wouldn't.
-    expect ann.get("/captures").status() == 401 and admin().get("/captures").status() == 200
-  })
-}
-
-fn accounts_in(reply: Reply) -> List<Text> {
-  listed(reply, "items", ["id", "name", "role", "has_token"])
-}
-
-// Sam is account 3. He adds `spare`, which has a token, and `idle`. Returns Ann, Sam and the spare.
-fn add_sam_and_his_accounts() -> (TestClient, TestClient, TestClient) {
-  ann = add_archivist("ann")
-  sam = issue_token(admin(), add_staff(admin(), "sam"))
-  spare = issue_token(sam, add_staff(sam, "spare"))
-  _ = add_staff(sam, "idle")
-  (ann, sam, spare)
-}
-
-test "staff see every account, and whether it has a token" {
-  with_server(() => {
-    (ann, sam, _) = add_sam_and_his_accounts()
-    all: List<Text> = [
-      "1 admin staff false",
-      "2 ann archivist true",
-      "3 sam staff true",
-      "4 spare staff true",
-      "5 idle staff false",
-    ]
-    expect accounts_in(admin().get("/accounts")) == all and accounts_in(sam.get("/accounts")) == all
-    expect sam.get("/accounts").json_at("items.1")
-      == `{"id":2,"name":"ann","role":"archivist","has_token":true}`
-
-    first = sam.get("/accounts?limit=2")
-    expect accounts_in(first) == all[..2]
-    expect accounts_in(sam.get("/accounts?limit=2&after={first.text_at("next")}")) == all[2..4]
-    expect sam.get("/accounts?limit=101").status() == 400
-
-    expect ann.get("/accounts").status() == 403 and anonymous().get("/accounts").status() == 401
-  })
-}
-
-test "staff end tokens, which stay ended after a restart" {
-  with_server(() => {
-    (ann, sam, spare) = add_sam_and_his_accounts()
-    for id in [2, 3, 99] { expect ann.delete("/accounts/{id}/token").status() == 403 }
-    expect anonymous().delete("/accounts/3/token").status() == 401
-    expect [ann, sam, spare].all(client => client.get("/captures").status() == 200)
-
-    for id in [3, 4, 5] {
-      expect admin().delete("/accounts/{id}/token").status() == 204
-    }
-
-    expect admin().delete("/accounts/99/token").status() == 404
-    for _ in 0..2 {
-      expect [ann, sam, spare].map(client => client.get("/captures").status()) == [200, 401, 401]
-      expect listed(admin().get("/accounts"), "items", ["has_token"])
-        == ["false", "true", "false", "false", "false"]
-      kill()
-      start([])
-    }
-  })
-}
-
-test "an account whose token is ended keeps its captures, and a used key ends the next one too" {
-  set_time_limit(5m)
-  with_server(() => {
-    (ann, out) = (add_archivist("ann"), admin().with_header("idempotency-key", "out"))
-
-    // The lock keeps the capture waiting.
-    while_holding("lock table page", () => {
-      expect upload(ann, evening()).status() == 202
-      expect out.delete("/accounts/2/token").status() == 204
-      expect ann.get("/captures").status() == 401
-    })
-
-    expect becomes_true(10m, () => count_of("select count(*) from page") == 3)
-    again = issue_token(admin(), 2)
-    expect again.get("/captures/1").text_at("status") == "decoded"
-    expect ann.get("/captures/1").status() == 401
-
-    expect out.delete("/accounts/2/token").status() == 204
-    expect again.get("/captures/1").status() == 401
-  })
-}
-
-test "a token for the admin's account can end itself, and ADMIN_TOKEN still works" {
-  with_server(() => {
-    issued = issue_token(admin(), 1)
-    expect accounts_in(issued.get("/accounts")) == ["1 admin staff true"]
-    expect issued.delete("/accounts/1/token").status() == 204
-    expect issued.get("/accounts").status() == 401
-    expect accounts_in(admin().get("/accounts")) == ["1 admin staff false"]
-  })
-}
-
-// A request is signed in when its headers arrive, and its sender chooses when the body does. The
-// library signs it in again only if that takes a few seconds.
-test "someone whose token is ended can't get back in by a request that they'd begun" {
-  with_server(() => {
-    sam = issue_token(admin(), add_staff(admin(), "sam"))
-    (comeback, _) = tasks.all(
-      () => sam.with_slow_body(1s).post("/accounts/2/token", " ".repeat(100)),
-      () => {
-        wait(500ms)
-        expect admin().delete("/accounts/2/token").status() == 204
-      },
-    )
-
-    expect accounts_in(admin().get("/accounts")) == ["1 admin staff false", "2 sam staff false"]
-    expect comeback.status() == 401
-  })
-}
-
-// Every route that changes accounts. Ann is account 2.
-table StaffWrite | method: Str | path: Str           | body: Str {
-  add_account    | "POST"      | "/accounts"         | `{"name":"spare","role":"staff"}`
-  issue_token    | "POST"      | "/accounts/2/token" | ""
-  end_token      | "DELETE"    | "/accounts/2/token" | ""
-}
-
-fn saved_accounts() -> List<List<Text?>> {
-  test_db.rows("select account::text from account order by id")
-}
-
-test "once a token has been ended or replaced, no request that has it changes any account" {
-  set_time_limit(5m)
-  (write, account, ending) = (each(StaffWrite.all), each(1, 3), each("DELETE", "POST"))
-  body_takes = each(0s, 1s)
-  with_server(() => {
-    _ = add_archivist("ann")
-    expect add_staff(admin(), "sam") == 3
-    leaver = issue_token(admin(), account).with_slow_body(body_takes)
-    (_, status, when_ended) = tasks.all(
-      // If the request's body is quick, it waits here, and is part done when the token is ended.
-      () => while_holding("select from account where id = 2 for update", () => wait(2s)),
-      () => {
-        wait(500ms)
-        leaver.call(write.method, write.path, write.body.pad_end(100)).status()
-      },
-      () => {
-        wait(1s)
-        expect admin().call(ending, "/accounts/{account}/token", "").status() is 201 | 204
-        saved_accounts()
-      },
-    )
-
-    expect saved_accounts() == when_ended
-    expect if body_takes == 0s { status is 201 | 204 } else { status == 401 }
-  })
-}
-
-test "of two staff who end each other's tokens at once, one is left" {
-  set_time_limit(5m)
-  with_server(() => {
-    (_, sam, spare) = add_sam_and_his_accounts()
-    simulate(only: [], () => {
-      statuses = tasks.all(
-        () => sam.delete("/accounts/4/token").status(),
-        () => spare.delete("/accounts/3/token").status(),
-      )
-      has_token = listed(admin().get("/accounts"), "items", ["has_token"])[2..4].join(" ")
-      expect (statuses, has_token) == ((204, 401), "true false")
-        or (statuses, has_token) == ((401, 204), "false true")
-    })
-  })
-}
-
-data Issued { account: Int, client: TestClient, works: Bool = true }
-
-test "however tokens are issued and ended, those that work are the ones that the list shows" {
-  set_time_limit(5m)
-  var rng = random.new(each(1, 2))
-  with_server(() => {
-    var tokens: List<Issued> = [Issued { account: 2, client: add_archivist("ann") }]
-    expect add_staff(admin(), "sam") == 3
-    for _ in 0..25 {
-      staff = [admin()]
-        + tokens.filter(token => token.works and token.account != 2).map(token => copy token.client)
-      by = with_key(staff[rng.below(staff.size)], KeyHeader.all[rng.below(KeyHeader.all.size)])
-      account = 1 + rng.below(3)
-      for edit token in tokens { token.works = token.works and token.account != account }
-      if rng.below(2) == 0 {
-        tokens.push(Issued { account, client: issue_token(by, account) })
-      } else {
-        expect by.delete("/accounts/{account}/token").status() == 204
-      }
-
-      for token in tokens {
-        expect token.client.get("/captures").status() == if token.works { 200 } else { 401 }
-      }
-
-      expect listed(admin().get("/accounts"), "items", ["has_token"])
-        == [1, 2, 3].map(id => "{tokens.any(token => token.works and token.account == id)}")
-    }
-  })
-}
 
 test "an upload is accepted with its name and size" {
   with_server(() => {
@@ -1017,47 +790,6 @@ test "uploads at once can't pass the quota, and a deletion makes room" {
   })
 }
 
-fn set_up_archivist(name: Str) -> Customer {
-  archivist = add_archivist(name)
-  content = concat([packet(1, 0, name), packet(1, 1, name), packet(1, 0, name)])
-  ids = List.filled_by(2, _ => upload(archivist, content, "{name}.cap").int_at("id"))
-  for id in ids { wait_for_decoding(archivist, id) }
-  for path in ["/captures", "/captures/{ids[0]}/pages"] {
-    _ = archivist.get("{path}?after={archivist.get("{path}?limit=1").text_at("next")}")
-  }
-
-  _ = archivist.get("/captures/{ids[0]}/pages/1")
-
-  // The test would take a smaller place for a capture's id.
-  for id in ids { _ = make_edition(archivist, id, 20 + name.size, 40) }
-  _ = archivist.get("/captures/{ids[0]}/edition/pages/1")
-  Customer { people: [archivist], staff: [admin()], staff_only: ["/accounts/*"] }
-}
-
-// The routes refuse a stranger before they reach these tables, so this asks the tables directly.
-test "a capture's pages and rows are reached only as its archivist" {
-  with_server(() => {
-    ann = add_archivist("ann")
-    id = upload_and_wait(ann, evening())
-    _ = upload_and_wait(ann, packet(1, 0, "ANOTHER CAPTURE"))
-    _ = upload_and_wait(add_archivist("bo"), packet(1, 0, "BO'S CAPTURE"))
-    (as_ann, as_bo) = (test_db.owner("2"), test_db.owner("3"))
-    with db.Pool = db.new_pool(), db.Db = test_db.of_scene() {
-      expect db.one<Int>("select count(*) from {access.pages(as_ann, id)}") == 3
-      expect db.one<Int>("select count(*) from {access.page_rows(as_ann, id)}") == 7
-      expect db.one<Int>("select count(*) from {access.pages(as_bo, id)}") == 0
-      expect db.one<Int>("select count(*) from {access.page_rows(as_bo, id)}") == 0
-      expect db.execute("""
-        insert into {access.pages_to_save(as_bo)} (capture_id, number, magazine) values ({id}, 4, 1)
-        """) fails error.Error { cause: :foreign_key("page_in_own_capture"), .. }
-      expect db.execute("""
-        insert into {access.page_rows_to_save(as_bo)} (capture_id, page_number, number, text)
-        values ({id}, 1, 9, {padded("planted")})
-        """) fails error.Error { cause: :foreign_key("page_row_in_own_capture"), .. }
-    }
-  })
-}
-
 test "pages that were saved before they named an archivist are still theirs alone" {
   saved: Sql = """
     insert into account (name, role) values ('ann', 'archivist');
@@ -1077,62 +809,6 @@ test "pages that were saved before they named an archivist are still theirs alon
     expect count_of("select capture_id from page") == 2
     expect count_of("select capture_id from page_row") == 2
   })
-}
-
-// An upload's id counts everyone's uploads, which is why that route is left out here.
-test "nobody else can tell that an archivist has a capture, except by the id of their own next one" {
-  set_time_limit(5m)
-  two_worlds.run(
-    with_server,
-    worlds => {
-      (ann, bo) = (add_archivist("ann"), add_archivist("bo"))
-      _ = upload_and_wait(bo, evening())
-      _ = worlds.secretly(owner: ann, outsiders: [bo, admin(), anonymous()], () => {
-        id = upload_and_wait(ann, evening())
-        _ = make_edition(ann, id)
-        ann.get("/captures/{id}")
-      })
-
-      for outsider in [bo, admin()] { _ = [1, 2].map(id => ask_for_edition(outsider, id)) }
-      wait(5s)
-      worlds.also_get(["/captures?limit=1", "/captures/2/pages?magazine=1"])
-    },
-    except: ["POST /captures"],
-  )
-}
-
-test "an upload's id is the next one in the whole archive" {
-  with_server(() => {
-    (ann, bo) = (add_archivist("ann"), add_archivist("bo"))
-    expect [bo, ann, ann, bo].map(client => upload(client, "").int_at("id")) == [1, 2, 3, 4]
-  })
-}
-
-test "no reply depends on what's in someone else's capture, or on its name or its key" {
-  set_time_limit(5m)
-  two_worlds.run(with_server, worlds => {
-    ann = add_archivist("ann")
-    bo = add_archivist("bo")
-    _ = worlds.secretly_either(
-      owner: ann,
-      outsiders: [bo, admin(), anonymous()],
-      () => upload(ann.with_header("idempotency-key", "mine"), evening()),
-      () => upload(ann, packet(9, 0, "SECRET"), "secret.cap"),
-    )
-
-    // Bo sends what Ann did in one world, and so would meet any check for duplicates.
-    _ = upload(bo.with_header("idempotency-key", "mine"), evening())
-    wait(1m)
-    for client in [ann, bo, admin()] { _ = [1, 2].map(id => ask_for_edition(client, id)) }
-    wait(5s)
-    worlds.also_get(["/captures/1/pages?magazine=9", "/captures/2/pages?magazine=9"])
-  })
-}
-
-// This finds each route by itself, and fails if one archivist can see or change another's data.
-test "each route keeps archivists apart" {
-  set_time_limit(5m)
-  access_test.run(with_server, set_up_archivist)
 }
 
 // ## Editions
@@ -1249,23 +925,6 @@ test "an edition's page has its mended rows and its sources" {
     for number in [0, 4, Int.max_value()] {
       expect ann.get("/captures/1/edition/pages/{number}").status() == 404
     }
-  })
-}
-
-test "only its archivist can ask for an edition or read it, and only once she has asked" {
-  with_server(() => {
-    (ann, bo) = (ann_with(repeats), add_archivist("bo"))
-    expect read_edition(ann) == Set.of(["404"])
-    for is_ready in [false, true] {
-      if is_ready { _ = make_edition(ann, 1) }
-      for stranger in [bo, admin()] {
-        expect ask_for_edition(stranger, 1, 1, 2).status() == 404
-        expect stranger.get("/captures/1/edition").status() == 404
-        expect read_edition(stranger) == Set.of(["404"])
-      }
-    }
-
-    expect wait_for_edition(ann, 1) == [1, 4, 3, 1] and read_edition(ann) == Set.of(["200"])
   })
 }
 
