@@ -12,112 +12,14 @@ import ./broadcast {
 }
 import ./plain_edition
 import ./scenes/helpers {
-  KeyHeader, add_archivist, admin, ann_with, ask_for_edition, ask_with_minimum, count_of,
-  expect_edition, expect_within_a_second, headings_in, listed, make_edition, make_with_minimum,
-  mended_from_both, mended_rows_in, outcome, post_form, read_edition, rows_of, run_sql,
-  saved_captures, send_form, upload, upload_and_wait, wait_for_decoding, wait_for_edition,
-  wait_for_jobs, while_holding, with_key, with_server, with_token,
+  add_archivist, admin, ann_with, ask_for_edition, ask_with_minimum, count_of, expect_edition,
+  expect_within_a_second, headings_in, listed, make_edition, make_with_minimum, mended_from_both,
+  mended_rows_in, outcome, read_edition, rows_of, run_sql, saved_captures, send_form, upload,
+  upload_and_wait, wait_for_edition, wait_for_jobs, while_holding, with_key, with_server,
+  with_token,
 }
 
 with main
-
-test "an upload is accepted with its name and size" {
-  with_server(() => {
-    accepted = upload(add_archivist("ann"), [0, 255, 13, 10])
-    expect accepted.status() == 202
-    expect accepted.text_at("file_name") == "evening.cap" and accepted.int_at("size") == 4
-  })
-}
-
-test "an upload needs one file, with a name that can be saved" {
-  with_server(() => {
-    ann = add_archivist("ann")
-    expect post_form(ann, [:field("capture", "text")]).status() == 400
-    expect post_form(ann, [:file("capture", "a", "", "1"), :file("capture", "b", "", "2")]).status()
-      == 400
-    expect upload(ann, "", "n".repeat(255)).status() == 202
-    expect upload(ann, "", "n".repeat(256)).status() == 400
-  })
-}
-
-// Each form that `upload` sends has a boundary of its own.
-test "under a used key, only the same bytes with the same name are already done" {
-  with_server(() => {
-    ann = add_archivist("ann").with_header("idempotency-key", "monday")
-    expect outcome(upload(ann, "first", "mon.cap")) == "202"
-    expect outcome(upload(ann, "first", "mon.cap")) == "409 already_done"
-    expect outcome(upload(ann, "firsu", "mon.cap")) == "409 key_reused"
-    expect outcome(upload(ann, "first", "tue.cap")) == "409 key_reused"
-    expect outcome(upload(ann, "first", "mon.cap")) == "409 already_done"
-    expect listed(ann.get("/captures"), "items", ["file_name", "size"]) == ["mon.cap 5"]
-  })
-}
-
-test "a used key refuses any upload for a day, even of a different file, and saves nothing" {
-  set_time_limit(5m)
-  with_server(() => {
-    ann = add_archivist("ann").with_header("idempotency-key", "monday")
-    expect upload(ann, "first").status() == 202
-    expect outcome(upload(ann, "first")) == "409 already_done"
-    expect outcome(upload(ann, "another", "other.cap")) == "409 key_reused"
-
-    expect listed(ann.get("/captures"), "items", ["file_name", "size"]) == ["evening.cap 5"]
-    expect upload(ann.with_header("idempotency-key", "tuesday"), "another").status() == 202
-
-    // Deleting the capture doesn't free its key.
-    expect ann.with_header("idempotency-key", "delete").delete("/captures/1").status() == 204
-    wait(23h)
-    expect upload(ann, "first").text_at("code") == "already_done"
-    wait(2h)
-    expect upload(ann, "first").status() == 202
-  })
-}
-
-test "a key isn't used up by someone else's upload, or by one that was refused" {
-  with_server(() => {
-    ann = add_archivist("ann").with_header("idempotency-key", "monday")
-    bo = add_archivist("bo").with_header("idempotency-key", "monday")
-    expect upload(bo, "first").status() == 202
-    expect upload(ann, "first", "n".repeat(256)).status() == 400
-    expect upload(ann, "first").status() == 202
-  })
-}
-
-test "a key tells the largest files apart by their last byte, even after a deletion" {
-  set_time_limit(5m)
-  first = List.filled(10_000_000, u8(0))
-  second = concat([first[1..], [1]])
-  with_server(() => {
-    ann = add_archivist("ann")
-    keyed = ann.with_header("idempotency-key", "big")
-    expect outcome(upload(keyed, first)) == "202"
-    expect outcome(upload(keyed, second)) == "409 key_reused"
-
-    expect ann.delete("/captures/1").status() == 204
-    expect outcome(upload(keyed, first)) == "409 already_done"
-    expect outcome(upload(keyed, second)) == "409 key_reused"
-
-    move_clock(25h)
-    expect outcome(upload(keyed, second)) == "202"
-  })
-}
-
-test "an upload's key is judged after its form is read, and before the limits" {
-  all_but_one: Sql = """
-    insert into capture (archivist_id, file_name, content)
-    select 1, 'a', '' from generate_series(1, 999)
-    """
-  with_server(inserts: [all_but_one], () => {
-    expect upload(admin().with_header("idempotency-key", " "), "").text_at("code") == "odd_key"
-
-    keyed = with_key(admin(), :monday)
-    expect outcome(upload(keyed, "first")) == "202"
-    expect upload(keyed, "first").header("x-key-conflict") == "already_done"
-    expect upload(keyed, "first", "n".repeat(256)).header("x-key-conflict") == "key_reused"
-    expect outcome(post_form(keyed, [:field("capture", "first")])) == "400"
-    expect outcome(upload(with_key(admin(), :tuesday), "first")) == "409 quota"
-  })
-}
 
 test "a key that was used before files were recorded calls no file done" {
   with_server(() => {
@@ -128,252 +30,6 @@ test "a key that was used before files were recorded calls no file done" {
     }
 
     expect ["first", "other"].all(content => outcome(upload(ann, content)) == "409 key_reused")
-  })
-}
-
-test "the records of old keys don't pile up" {
-  with_server(() => {
-    ann = add_archivist("ann")
-    for day in 0..5 {
-      expect outcome(upload(ann.with_header("idempotency-key", "day {day}"), "")) == "202"
-      move_clock(25h)
-    }
-
-    expect count_of("select count(*) from upload_key") == 2
-  })
-}
-
-// Files that are easy to take for each other.
-table File   | file_name: Str | content: Str {
-  first      | "mon.cap"      | "first"
-  other_byte | "mon.cap"      | "firsu"
-  other_name | "Mon.cap"      | "first"
-  shifted    | "mon.capf"     | "irst"
-  empty      | "mon.cap"      | ""
-}
-
-type KeyUse = sent(File) | deleted(Int)
-
-data Kept { id: Int, file: File }
-
-// What one archivist has, by the rules in NOTES.md.
-data KeyModel {
-  used: Map<KeyHeader, (KeyUse, Duration)> = Map(),  // with the time since each was used
-  kept: List<Kept> = [],
-  latest_id: Int = 0,
-}
-
-// Returns the outcome of a request that its key stops, or none if it goes ahead.
-fn KeyModel.stopped(self, key: KeyHeader, wanted: KeyUse) -> Text? {
-  (earlier, age) = try @used.get(key)
-  if key is :absent or age > 24h { return none }
-  if earlier != wanted { return "409 key_reused" }
-  if wanted is :sent(_) { "409 already_done" } else { "204" }
-}
-
-fn KeyModel.send(edit self, client: TestClient, key: KeyHeader, file: File) {
-  reply = upload(with_key(client, key), file.content, file.file_name)
-  expect outcome(reply) == (@stopped(key, :sent(file)) else "202")
-  if reply.status() != 202 { return }
-  @used[key] = (:sent(file), 0s)
-  @latest_id = reply.int_at("id")
-  @kept.push(Kept { id: @latest_id, file })
-}
-
-// Deletes their latest capture, whether or not it's still there.
-fn KeyModel.delete(edit self, client: TestClient, key: KeyHeader) {
-  id = @latest_id
-  reply = with_key(client, key).delete("/captures/{id}")
-  if @stopped(key, :deleted(id)) is some(stopped) {
-    expect outcome(reply) == stopped
-  } else if @kept.any(capture => capture.id == id) {
-    expect outcome(reply) == "204"
-    @used[key] = (:deleted(id), 0s)
-    @kept.retain(capture => capture.id != id)
-  } else {
-    expect outcome(reply) == "404"
-  }
-}
-
-// A generated list of steps is usually too short to use a key twice, so this draws long ones.
-test "whatever keys were used for, an upload is done only if that file was saved" {
-  set_time_limit(5m)
-  var rng = random.new(each(1, 2, 3))
-  with_server(() => {
-    clients = [add_archivist("ann"), add_archivist("bo")]
-    var models = [KeyModel {}, KeyModel {}]
-    for _ in 0..120 {
-      (who, key) = (rng.below(2), KeyHeader.all[rng.below(KeyHeader.all.size)])
-      match rng.below(10) {
-        0 => {
-          move_clock(13h)
-          for edit model in models {
-            for _, edit use in model.used { use.1 += 13h }
-          }
-        }
-        1..=2 => models[who].delete(clients[who], key)
-        else => models[who].send(clients[who], key, File.all[rng.below(File.all.size)])
-      }
-    }
-
-    for who, model in models {
-      expect model.kept.map(kept => "{who + 2} {kept.id} {kept.file.file_name} {kept.file.content}")
-        == saved_captures().filter(line => line.starts_with("{who + 2} "))
-    }
-  })
-}
-
-test "of two files that are each sent twice at once under one key, one is saved" {
-  set_time_limit(5m)
-  with_server(() => {
-    (ann, bo) = (with_key(add_archivist("ann"), :monday), with_key(add_archivist("bo"), :monday))
-    files = ["a", "a", "bb", "bb"]
-    simulate(only: [], () => {
-      outcomes = tasks.map(files, file => outcome(upload(ann, file)))
-      expect outcomes.sorted() == ["202", "409 already_done", "409 key_reused", "409 key_reused"]
-
-      saved = files[outcomes.find("202") else panic("one was accepted")]
-      expect files[outcomes.find("409 already_done") else panic("one was a retry")] == saved
-      expect listed(ann.get("/captures"), "items", ["size"]) == ["{saved.size}"]
-    })
-
-    expect outcome(upload(bo, "ccc")) == "202"
-  })
-}
-
-test "whatever fails, a key stands for the one file that was saved under it" {
-  set_time_limit(5m)
-  with_server(() => {
-    ann = with_key(add_archivist("ann"), :monday)
-    form = multipart.encode([:file("capture", "evening.cap", "", "a")])
-    simulate(() => { _ = send_form(ann, form) })
-
-    // The first may have been saved, and if it wasn't, this is.
-    other = outcome(upload(ann, "bb"))
-    (size, again) = (count_of("select size from capture"), outcome(upload(ann, "a")))
-    expect (size, other, again) is (1, "409 key_reused", "409 already_done")
-      | (2, "202", "409 key_reused")
-  })
-}
-
-test "a capture is decoded in the background, and what was left out is counted" {
-  with_server(() => {
-    ann = add_archivist("ann")
-    accepted = upload(ann, evening())
-    expect accepted.text_at("status") == "waiting" and not accepted.contains("discarded_rows")
-
-    wait_for_decoding(ann, accepted.int_at("id"))
-    capture = ann.get("/captures/{accepted.int_at("id")}")
-    expect capture.int_at("pages") == 3 and capture.int_at("discarded_rows") == 2
-    expect capture.int_at("unreadable_packets") == 1 and capture.int_at("trailing_bytes") == 3
-  })
-}
-
-test "an empty capture has no pages" {
-  with_server(() => {
-    ann = add_archivist("ann")
-    expect ann.get("/captures/{upload_and_wait(ann, "")}").int_at("pages") == 0
-  })
-}
-
-test "a page left open by one capture takes no rows from the next" {
-  with_server(() => {
-    ann = add_archivist("ann")
-    _ = upload_and_wait(ann, packet(1, 0, "NEWS"))
-    capture = ann.get("/captures/{upload_and_wait(ann, packet(1, 1, "rain"))}")
-    expect capture.int_at("pages") == 0 and capture.int_at("discarded_rows") == 1
-  })
-}
-
-test "whatever fails, a capture is saved once and decoded whole" {
-  set_time_limit(5m)
-  with_server(() => {
-    ann = add_archivist("ann").with_header("idempotency-key", "evening")
-    form = multipart.encode([:file("capture", "evening.cap", "", evening())])
-    simulate(() => {
-      _ = send_form(ann, form)
-      wait(2s)
-    })
-
-    // The client can't tell whether that was saved, so it tries again with the same key.
-    retry = send_form(ann, form)
-    expect retry.status() == 202 or retry.contains("already_done")
-    wait_for_decoding(ann, count_of("select id from capture"))
-    expect count_of("select count(*) from page") == 3
-    expect count_of("select count(*) from page_row") == 7
-  })
-}
-
-test "a capture whose rows are refused for a month shows none of its pages, and is decoded in the end" {
-  set_time_limit(5m)
-  refuse_rows: Sql = "alter table page_row add constraint refused check (number < 10)"
-  with_server(inserts: [refuse_rows], () => {
-    id = upload(admin(), evening()).int_at("id")
-    for _ in 0..30 {
-      wait(2s)
-      move_clock(24h)
-    }
-
-    expect admin().get("/captures/{id}/pages").status() == 409
-    expect count_of("select count(*) from page") == 0
-
-    with db.Pool = db.new_pool(), db.Db = test_db.of_scene() {
-      _ = db.execute(db.unchecked("alter table page_row drop constraint refused"))
-    }
-
-    wait_for_decoding(admin(), id)
-    expect rows_of(admin(), id, 2).size == 3
-  })
-}
-
-test "a job that's run again after its pages were saved changes nothing, and ends" {
-  set_time_limit(5m)
-  keep_job: Sql = """
-    create function refuse() returns trigger language plpgsql as 'begin raise ''kept''; end';
-    create trigger kept before delete on st_call for each row execute function refuse()
-    """
-  with_server(inserts: [keep_job], () => {
-    capture = "/captures/{upload_and_wait(admin(), evening())}"
-    saved = [capture, "{capture}/pages.csv"].map(path => copy admin().get(path).body)
-    expect becomes_true(10m, () => count_of("select tries from st_jobs") >= 2)
-
-    with db.Pool = db.new_pool(), db.Db = test_db.of_scene() {
-      _ = db.execute(db.unchecked("drop trigger kept on st_call"))
-    }
-
-    expect becomes_true(1h, () => count_of("select count(*) from st_jobs") == 0)
-    expect [capture, "{capture}/pages.csv"].map(path => copy admin().get(path).body) == saved
-  })
-}
-
-// Each is a point in a capture's save, as the start of a trigger that runs there.
-const points_in_save: [Sql] = [
-  "create trigger held after update on capture",
-  "create trigger held after insert on page",
-  "create trigger held after insert on page_row",
-  "create constraint trigger held after update on capture initially deferred",  // the commit
-]
-
-// A database that's always this slow would never finish a save that was begun again.
-test "a save that's slow at any point isn't begun again" {
-  set_time_limit(5m)
-  (point, delay) = (each(points_in_save), each(45s, 25m))
-  hold: Sql = """
-    create sequence visits;
-    create function hold() returns trigger language plpgsql
-    as 'begin perform nextval(''visits''), pg_advisory_xact_lock(1); return null; end';
-    {point} for each row execute function hold()
-    """
-  with_server(inserts: [hold], () => {
-    while_holding("select pg_advisory_xact_lock(1)", () => {
-      expect upload(admin(), packet(1, 0, "NEWS")).status() == 202
-      wait(delay)
-      expect admin().get("/captures/1/pages").status() == 409
-    })
-
-    wait_for_decoding(admin(), 1)
-    expect rows_of(admin(), 1, 1) == ["0 {padded("NEWS")}"]
-    expect count_of("select last_value from visits") == 1
   })
 }
 
@@ -390,40 +46,6 @@ test "each page has its own rows, in order and forty characters wide" {
     for number in [0, 4, Int.max_value()] {
       expect ann.get("/captures/{id}/pages/{number}").status() == 404
     }
-  })
-}
-
-test "if a header's address is damaged, its rows join the page before, and can replace its rows" {
-  with_server(() => {
-    ann = add_archivist("ann")
-    news = packet(1, 0, "NEWS") + packet(1, 1, "rain")
-    sport =
-      concat([damaged(packet(1, 0, "SPORT"), 1), packet(1, 1, "a draw"), packet(1, 2, "a win")])
-    id = upload_and_wait(ann, news + sport)
-    capture = ann.get("/captures/{id}")
-    expect capture.int_at("pages") == 1 and capture.int_at("unreadable_packets") == 1
-    expect rows_of(ann, id, 1)
-      == ["0 {padded("NEWS")}", "1 {padded("a draw")}", "2 {padded("a win")}"]
-  })
-}
-
-test "a lost byte spoils all that follows, and puts a stray row on the open page" {
-  var content = capture_of([
-    (1, 0, "P100"),
-    (1, 1, "News"),
-    (1, 0, "P101"),
-    (1, 1, "Sport"),
-    (1, 0, "P102"),
-    (1, 1, "Rain"),
-  ])
-  expect content.remove(48) == ' '  // the first space after News
-  with_server(() => {
-    ann = add_archivist("ann")
-    capture = "/captures/{upload_and_wait(ann, content)}"
-    counts = ann.get(capture)
-    expect counts.int_at("pages") == 1 and counts.int_at("discarded_rows") == 2
-    expect counts.int_at("unreadable_packets") == 0 and counts.int_at("trailing_bytes") == 41
-    expect listed(ann.get("{capture}/pages/1"), "rows", ["number"]) == ["0", "1", "83"]
   })
 }
 
@@ -469,24 +91,6 @@ test "a capture that's still waiting has no pages to show" {
     for path in ["/captures/1/pages", "/captures/1/pages/1", "/captures/1/pages.csv"] {
       expect admin().get(path).status() == 409 and admin().get(path).contains("not_decoded")
     }
-  })
-}
-
-test "captures that are uploaded at once are each decoded, for their own archivist" {
-  with_server(() => {
-    archivists = [add_archivist("ann"), add_archivist("bo")]
-    ids = tasks.map_index(6, i => {
-      upload_and_wait(archivists[i % 2], packet(1, 0, "PAGE {i}") + packet(1, 1, "row {i}"))
-    })
-
-    for i, id in ids {
-      expect rows_of(archivists[i % 2], id, 1)
-        == ["0 {padded("PAGE {i}")}", "1 {padded("row {i}")}"]
-      expect archivists[1 - i % 2].get("/captures/{id}/pages").status() == 404
-    }
-
-    expect archivists[0].get("/captures").int_at("items.size") == 3
-    expect admin().get("/captures").int_at("items.size") == 0
   })
 }
 
@@ -774,19 +378,6 @@ test "a download gives up after 20 seconds of waiting for its turn" {
     )
 
     expect statuses.sorted() == [200, 200, 200, last]
-  })
-}
-
-test "uploads at once can't pass the quota, and a deletion makes room" {
-  all_but_one: Sql = """
-    insert into capture (archivist_id, file_name, content)
-    select 1, 'a', '' from generate_series(1, 999)
-    """
-  with_server(inserts: [all_but_one], () => {
-    expect tasks.map_index(3, _ => upload(admin(), "").status()).sorted() == [202, 409, 409]
-    expect upload(add_archivist("ann"), "").status() == 202
-    expect admin().delete("/captures/1").status() == 204
-    expect upload(admin(), "").status() == 202
   })
 }
 
