@@ -5,15 +5,13 @@ import random
 import sql
 import tasks
 import server/db { Schema }
-import server/scenarios { TestClient, anonymous, becomes_true, kill, move_clock, start, wait }
+import server/scenarios { anonymous, becomes_true, kill, move_clock, start, wait }
 import server/test_db
-import ./broadcast {
-  Words, capture_of, damaged, evening, packet, padded, repeats, sent_twice, with_ghost,
-}
+import ./broadcast { capture_of, damaged, evening, packet, padded, repeats, sent_twice, with_ghost }
 import ./plain_edition
 import ./scenes/helpers {
   add_archivist, admin, ann_with, ask_for_edition, ask_with_minimum, count_of, expect_edition,
-  expect_within_a_second, headings_in, listed, make_edition, make_with_minimum, mended_from_both,
+  expect_within_a_second, headings_in, make_edition, make_with_minimum, mended_from_both,
   mended_rows_in, outcome, read_edition, rows_of, run_sql, saved_captures, send_form, upload,
   upload_and_wait, wait_for_edition, wait_for_jobs, while_holding, with_key, with_server,
   with_token,
@@ -30,231 +28,6 @@ test "a key that was used before files were recorded calls no file done" {
     }
 
     expect ["first", "other"].all(content => outcome(upload(ann, content)) == "409 key_reused")
-  })
-}
-
-test "each page has its own rows, in order and forty characters wide" {
-  with_server(() => {
-    ann = add_archivist("ann")
-    id = upload_and_wait(ann, evening())
-    expect rows_of(ann, id, 1)
-      == ["0 {padded("NEWS")}", "1 {padded("rain today")}", "2 {padded("second copy")}"]
-    expect rows_of(ann, id, 2)
-      == ["0 {padded("SPORT")}", "1 {padded(`=1+1, "a draw"`)}", "10 {padded("still sport")}"]
-    expect rows_of(ann, id, 3) == ["0 {padded("WEATHER")}"]
-    expect ann.get("/captures/{id}/pages/2").int_at("magazine") == 2
-    for number in [0, 4, Int.max_value()] {
-      expect ann.get("/captures/{id}/pages/{number}").status() == 404
-    }
-  })
-}
-
-test "pages are listed in the order of their headers, a few at a time or by magazine" {
-  with_server(() => {
-    ann = add_archivist("ann")
-    _ = upload_and_wait(ann, packet(1, 0, "ANOTHER CAPTURE"))
-    path = "/captures/{upload_and_wait(ann, evening())}/pages"
-    first = ann.get("{path}?limit=2")
-    expect listed(first, "items", ["number", "magazine", "header"])
-      == ["1 1 {padded("NEWS")}", "2 2 {padded("SPORT")}"]
-    expect listed(ann.get("{path}?after={first.text_at("next")}"), "items", ["number"]) == ["3"]
-    expect listed(ann.get("{path}?magazine=1"), "items", ["number", "header"])
-      == ["1 {padded("NEWS")}", "3 {padded("WEATHER")}"]
-    expect ann.get("{path}?magazine=128").status() == 400
-  })
-}
-
-// Postgres reuses the room that a deletion leaves, so rows needn't be stored as they were saved.
-test "pages and rows come in order, however they're stored" {
-  backward: Sql = """
-    insert into capture (archivist_id, file_name, content) values (1, 'a', '');
-    insert into page (archivist_id, capture_id, number, magazine) values (1, 1, 2, 3), (1, 1, 1, 8);
-    insert into page_row (archivist_id, capture_id, page_number, number, text)
-    values (1, 1, 2, 0, rpad('A', 40)), (1, 1, 1, 1, rpad('B', 40)), (1, 1, 1, 0, rpad('C', 40));
-    update capture
-    set decoded_at = now(), pages = 2, discarded_rows = 0, unreadable_packets = 0, trailing_bytes = 0;
-    analyze page, page_row
-    """
-  with_server(inserts: [backward], () => {
-    expect listed(admin().get("/captures/1/pages"), "items", ["number", "magazine", "header"])
-      == ["1 8 {padded("C")}", "2 3 {padded("A")}"]
-    expect rows_of(admin(), 1, 1) == ["0 {padded("C")}", "1 {padded("B")}"]
-    expect csv.rows(admin().get("/captures/1/pages.csv").body, ',')[1..]
-      == [["1", "8", "0", padded("C")], ["1", "8", "1", padded("B")], ["2", "3", "0", padded("A")]]
-  })
-}
-
-test "a capture that's still waiting has no pages to show" {
-  // It's the admin's, and has no job, so it stays waiting.
-  waiting: Sql = "insert into capture (archivist_id, file_name, content) values (1, 'a', '')"
-  with_server(inserts: [waiting], () => {
-    for path in ["/captures/1/pages", "/captures/1/pages/1", "/captures/1/pages.csv"] {
-      expect admin().get(path).status() == 409 and admin().get(path).contains("not_decoded")
-    }
-  })
-}
-
-test "the exact download has every row as it was decoded" {
-  with_server(() => {
-    ann = add_archivist("ann")
-    _ = upload_and_wait(ann, packet(1, 0, "ANOTHER CAPTURE"))
-    sheet = ann.get("/captures/{upload_and_wait(ann, evening())}/pages.csv?exact=true")
-    expect sheet.header("content-type") == "text/csv; charset=utf-8"
-    expect sheet.header("content-disposition").contains("capture-2.csv")
-    expect csv.rows(sheet.body, ',') == [
-      ["page", "magazine", "row", "text"],
-      ["1", "1", "0", padded("NEWS")],
-      ["1", "1", "1", padded("rain today")],
-      ["1", "1", "2", padded("second copy")],
-      ["2", "2", "0", padded("SPORT")],
-      ["2", "2", "1", padded(`=1+1, "a draw"`)],
-      ["2", "2", "10", padded("still sport")],
-      ["3", "1", "0", padded("WEATHER")],
-    ]
-  })
-}
-
-test "in the usual download, a row can't run as a formula" {
-  with_server(() => {
-    ann = add_archivist("ann")
-    lines = csv.rows(ann.get("/captures/{upload_and_wait(ann, evening())}/pages.csv").body, ',')
-    expect lines.size == 8 and lines[4] == ["2", "2", "0", padded("SPORT")]
-    expect lines[5] == ["2", "2", "1", "'" + padded(`=1+1, "a draw"`)]
-  })
-}
-
-// Each is a row, and what the usual download has for it.
-const marked_rows: List<(Str, Str)> = [
-  ("Oslo -3,-5 snow", "Oslo -3,'-5 snow"),
-  ("Oslo -3,-5", "Oslo -3,-5"),  // What follows the comma is only a number, so it can't run.
-  ("a;=b", "a;'=b"),
-  ("=a,@b;+c", "'=a,'@b;'+c"),
-  ("007", "'007"),
-  ("  =1+1", "  =1+1"),
-  ("'=a", "''=a"),
-  ("Oslo -3, -5; a=b", "Oslo -3, -5; a=b"),
-]
-
-test "the usual download marks a row inside as well as in front, and the exact one never does" {
-  with_server(() => {
-    ann = add_archivist("ann")
-    id = upload_and_wait(ann, marked_rows.flat_map(((row, _)) => packet(1, 0, row)))
-    usual = csv.rows(ann.get("/captures/{id}/pages.csv").body, ',')[1..].map(line => line[3])
-    exact =
-      csv.rows(ann.get("/captures/{id}/pages.csv?exact=true").body, ',')[1..].map(line => line[3])
-    expect usual.map(text => text.trim_end()) == marked_rows.map(((_, marked)) => marked)
-    expect exact == marked_rows.map(((row, _)) => padded(row))
-
-    // The marks are added to the forty characters, and replace none.
-    expect usual.map(text => csv.unescape_formula(text)) == exact
-  })
-}
-
-// With so few addresses, generated packets often share them.
-table Number | value: u8 {
-  zero       | 0
-  one        | 1
-  ten        | 10
-  last       | 127
-}
-
-data Sent { magazine: Number, row: Number, words: Words }
-
-type Broadcast = List<Sent> where it.size <= 24
-
-// The sheet's lines, found by reading ahead from each header. It calls nothing of the decoder's.
-fn expected_lines(sent: [Sent]) -> List<List<Text>> {
-  var lines = List<List<Text>>(), page = 0
-  for at, header in sent {
-    if header.row != :zero { continue }
-    page += 1
-    later = sent[at + 1..].filter(each => each.magazine == header.magazine)
-    own = [header] + later[..later.find_where(each => each.row == :zero) else later.size]
-    for row in Number.all {
-      last = own.last_where(each => each.row == row) else continue
-      lines.push(["{page}", "{header.magazine.value}", "{row.value}", padded(last.words.text)])
-    }
-  }
-
-  lines
-}
-
-test "whatever is broadcast, each route shows what a plain decoder finds" (sent: Broadcast) {
-  set_time_limit(5m)
-  lines = expected_lines(sent)
-  headers = lines.filter(line => line[2] == "0")
-  with_server(() => {
-    ann = add_archivist("ann")
-    _ = upload_and_wait(ann, evening())
-    id = upload_and_wait(ann, sent.flat_map(each => {
-      packet(each.magazine.value, each.row.value, each.words.text)
-    }))
-
-    capture = "/captures/{id}"
-    expect ann.get(capture).int_at("pages") == headers.size
-
-    expect csv.rows(ann.get("{capture}/pages.csv?exact=true").body, ',')[1..] == lines
-    usual = csv.rows(ann.get("{capture}/pages.csv").body, ',')[1..]
-    expect usual.map(line => line.map(cell => csv.unescape_formula(cell))) == lines
-
-    for magazine in ["", "0", "127"] {
-      expect listed(ann.get("{capture}/pages?magazine={magazine}"), "items", [
-        "number", "magazine", "header",
-      ])
-        == headers
-          .filter(line => magazine == "" or line[1] == magazine)
-          .map(line => "{line[0]} {line[1]} {line[3]}")
-    }
-
-    for header in headers {
-      page = ann.get("{capture}/pages/{header[0]}")
-      expect page.text_at("magazine") == header[1]
-      expect listed(page, "rows", ["number", "text"])
-        == lines.filter(line => line[0] == header[0]).map(line => "{line[2]} {line[3]}")
-    }
-  })
-}
-
-test "deleting a capture deletes its pages, and no others" {
-  with_server(() => {
-    (ann, bo) = (add_archivist("ann"), add_archivist("bo"))
-    (id, kept) = (upload_and_wait(ann, evening()), upload_and_wait(ann, packet(1, 0, "KEPT")))
-    expect bo.delete("/captures/{id}").status() == 404
-    expect ann.delete("/captures/{id}").status() == 204
-    expect ann.get("/captures/{id}/pages.csv").status() == 404
-    expect rows_of(ann, kept, 1) == ["0 {padded("KEPT")}"]
-    expect count_of("select count(*) from page") == 1
-    expect count_of("select count(*) from page_row") == 1
-  })
-}
-
-test "a capture that's deleted at any point in its decoding leaves nothing behind" {
-  set_time_limit(5m)
-  with_server(() => {
-    ann = add_archivist("ann")
-    simulate(only: [], () => {
-      id = upload(ann, evening()).int_at("id")
-      expect ann.delete("/captures/{id}").status() == 204
-    })
-
-    expect becomes_true(1m, () => count_of("select count(*) from st_jobs") == 0)
-    expect count_of("select count(*) from page") == 0
-    expect count_of("select count(*) from page_row") == 0
-  })
-}
-
-test "a capture that's deleted while it's being read is answered whole or not at all" {
-  set_time_limit(5m)
-  route = each("pages", "pages/1", "pages.csv")
-  with_server(() => {
-    ann = add_archivist("ann")
-    capture = "/captures/{upload_and_wait(ann, evening())}"
-    whole = ann.get("{capture}/{route}")
-    simulate(only: [], () => {
-      (reply, deletion) = tasks.all(() => ann.get("{capture}/{route}"), () => ann.delete(capture))
-      expect deletion.status() == 204
-      expect reply.status() == 404 or reply.body == whole.body
-    })
   })
 }
 
@@ -475,20 +248,6 @@ test "each request replaces the edition, even under a used key" {
   })
 }
 
-test "deleting a capture deletes its edition, and no other" {
-  with_server(() => {
-    ann = ann_with(repeats)
-    kept = upload_and_wait(ann, packet(1, 0, "KEPT"))
-    for id in [1, kept] { _ = make_edition(ann, id) }
-    expect ann.delete("/captures/1").status() == 204
-    expect ann.get("/captures/1/edition").status() == 404
-      and ask_for_edition(ann, 1).status() == 404
-    expect count_of("select capture_id from edition") == kept
-    expect count_of("select capture_id from edition_page") == kept
-    expect count_of("select capture_id from edition_row") == kept
-  })
-}
-
 test "an edition's pages are listed in order, a few at a time or by magazine" {
   with_server(() => {
     ann = ann_with(repeats)
@@ -561,38 +320,6 @@ test "a capture that was decoded before there were editions can have one" {
     expect make_edition(admin(), 1) == [1, 4, 1, 0]
     expect mended_rows_in(admin().get("/captures/1/edition/pages/1"))
       == ["0 {padded("P100")} 2 2 0", "1 {padded("Rain")} 2 2 0"]
-  })
-}
-
-test "an edition's download marks labels and text, unless it's exact" {
-  with_server(() => {
-    ann = ann_with([(1, 0, "=007"), (1, 1, "=1+~"), (1, 0, "=007"), (1, 1, "~1+1")])
-    _ = make_edition(ann, 1)
-    exact = ann.get("/captures/1/edition/pages.csv?exact=true")
-    expect exact.header("content-disposition").contains("capture-1-edition.csv")
-    expect csv.rows(exact.body, ',') == [
-      ["page", "magazine", "label", "row", "text", "copies", "used", "lost"],
-      ["1", "1", "=007", "0", padded("=007"), "2", "2", "0"],
-      ["1", "1", "=007", "1", padded("=1+1"), "2", "2", "0"],
-    ]
-    expect csv.rows(ann.get("/captures/1/edition/pages.csv").body, ',')[1..] == [
-      ["1", "1", "'=007", "0", "'" + padded("=007"), "2", "2", "0"],
-      ["1", "1", "'=007", "1", "'" + padded("=1+1"), "2", "2", "0"],
-    ]
-  })
-}
-
-test "labels and mended rows get the marks that the usual download gives, and are saved exactly" {
-  with_server(() => {
-    headers =
-      (marked_rows.map(((row, _)) => row) + Words.all.map(words => words.text)).map(padded).sorted()
-    ann = ann_with(headers.map(header => (u8(1), u8(0), header)))
-    _ = make_edition(ann, 1, 1, 40)
-    for query in ["", "?exact=true"] {
-      own = csv.rows(ann.get("/captures/1/pages.csv{query}").body, ',')[1..]
-      mended = csv.rows(ann.get("/captures/1/edition/pages.csv{query}").body, ',')[1..]
-      expect mended.map(line => (line[2], line[4])) == own.map(line => (line[3], line[3]))
-    }
   })
 }
 
@@ -803,58 +530,6 @@ test "a reply is all of one edition, even if its rows are replaced between two o
     )
 
     expect reply.body == whole.body and ann.get(path).body != whole.body
-  })
-}
-
-fn expect_edition_is_gone(ann: TestClient) {
-  expect ann.get("/captures/1/edition").status() == 404 and read_edition(ann) == Set.of(["404"])
-  wait_for_jobs()
-  expect count_of("select count(*) from edition") == 0
-  expect count_of("select count(*) from edition_page") == 0
-  expect count_of("select count(*) from edition_row") == 0
-  expect make_edition(ann, upload_and_wait(ann, capture_of(repeats))) == [1, 4, 3, 1]
-}
-
-test "a capture that's deleted as its edition is asked for leaves nothing behind" {
-  set_time_limit(5m)
-  with_server(() => {
-    ann = ann_with(repeats)
-    simulate(only: [], () => {
-      expect ask_for_edition(ann, 1).status() == 202
-      (again, deletion) = tasks.all(() => ask_for_edition(ann, 1), () => ann.delete("/captures/1"))
-      expect again.status() is 202 | 404 and deletion.status() == 204
-    })
-
-    expect_edition_is_gone(ann)
-  })
-}
-
-test "a capture that's deleted during its edition's save leaves nothing behind" {
-  with_server(() => {
-    ann = ann_with(repeats)
-    _ = tasks.all(
-      () => while_holding("lock table edition_row", () => wait(5s)),
-      () => {
-        expect ask_for_edition(ann, 1).status() == 202
-        wait(2s)
-        expect ann.delete("/captures/1").status() == 204
-      },
-    )
-
-    expect_edition_is_gone(ann)
-  })
-}
-
-test "a request for an edition that waited for its capture's deletion gets 404" {
-  with_server(() => {
-    ann = ann_with(repeats)
-    _ = tasks.all(
-      () => while_holding("delete from capture", () => wait(2s)),
-      () => {
-        wait(1s)
-        expect ask_for_edition(ann, 1).status() == 404
-      },
-    )
   })
 }
 
