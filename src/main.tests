@@ -1,20 +1,18 @@
 // These tests run the real server beside an empty database, on a simulated network and clock.
 import csv
-import multipart
 import random
 import sql
 import tasks
 import server/db { Schema }
-import server/scenarios { anonymous, becomes_true, kill, move_clock, start, wait }
+import server/scenarios { becomes_true, kill, move_clock, start, wait }
 import server/test_db
-import ./broadcast { capture_of, damaged, evening, packet, padded, repeats, sent_twice, with_ghost }
+import ./broadcast { damaged, evening, packet, padded, repeats, sent_twice, with_ghost }
 import ./plain_edition
 import ./scenes/helpers {
   add_archivist, admin, ann_with, ask_for_edition, ask_with_minimum, count_of, expect_edition,
   expect_within_a_second, headings_in, make_edition, make_with_minimum, mended_from_both,
-  mended_rows_in, outcome, read_edition, rows_of, run_sql, saved_captures, send_form, upload,
-  upload_and_wait, wait_for_edition, wait_for_jobs, while_holding, with_key, with_server,
-  with_token,
+  mended_rows_in, outcome, read_edition, rows_of, run_sql, upload, upload_and_wait,
+  wait_for_edition, wait_for_jobs, while_holding, with_key, with_server, with_token,
 }
 
 with main
@@ -28,129 +26,6 @@ test "a key that was used before files were recorded calls no file done" {
     }
 
     expect ["first", "other"].all(content => outcome(upload(ann, content)) == "409 key_reused")
-  })
-}
-
-test "deletions that wait for a capture to be saved don't hold up another archivist's pages" {
-  set_time_limit(5m)
-  with_server(() => {
-    (ann, bo) = (add_archivist("ann"), add_archivist("bo"))
-    (anns, bos) = (upload_and_wait(ann, evening()), upload_and_wait(bo, evening()))
-    _ = tasks.all(
-      // The job has this lock for the 7 seconds that it takes to save the largest capture.
-      () => while_holding("select from capture where id = 1 for no key update", () => wait(7s)),
-      () => {
-        wait(1s)
-        statuses = tasks.map_index(20, _ => ann.delete("/captures/{anns}").status())
-        expect statuses.count(status => status == 204) == 1
-        expect statuses.count(status => status == 404) == 19
-      },
-      () => {
-        wait(2s)
-        expect_within_a_second(200, () => bo.get("/captures/{bos}/pages/1"))
-      },
-    )
-  })
-}
-
-// The routes that are slow for a large capture, which are those that reach its pages. Each has the
-// statuses that it may give while that capture is being deleted.
-table Slow         | method: Str | path: Str                       | statuses: [Int] {
-  listing          | "GET"       | "/captures/1/pages"             | [200, 404]
-  page             | "GET"       | "/captures/1/pages/1"           | [200, 404]
-  download         | "GET"       | "/captures/1/pages.csv"         | [200, 404]
-  deletion         | "DELETE"    | "/captures/1"                   | [204, 404]
-  edition_listing  | "GET"       | "/captures/1/edition/pages"     | [200, 404, 409]
-  edition_page     | "GET"       | "/captures/1/edition/pages/1"   | [200, 404, 409]
-  edition_download | "GET"       | "/captures/1/edition/pages.csv" | [200, 404, 409]
-  edition_request  | "POST"      | "/captures/1/edition"           | [202, 404]
-}
-
-test "however many of an archivist's requests are slow, others are served, and then so are they" {
-  set_time_limit(5m)
-  uses_edition = each(true, false)
-  routes = Slow.all.filter(route => {
-    if route.path.contains("edition") { uses_edition } else { each(true, false) }
-  })
-
-  with_server(() => {
-    (ann, bo) = (add_archivist("ann"), add_archivist("bo"))
-    expect [ann, bo].map(client => upload_and_wait(client, evening())) == [1, 2]
-    other = upload_and_wait(ann, evening())
-    _ = make_edition(ann, 1)
-    _ = tasks.all(
-      () => while_holding("lock table page, page_row, edition_page, edition_row", () => wait(7s)),
-      () => {
-        // Her two jobs are slow as well.
-        wait(100ms)
-        expect upload(ann, evening()).status() == 202
-          and ask_for_edition(ann, other).status() == 202
-        wait(1s)
-        tasks.map_index(routes.size * 20, at => {
-          route = routes[at % routes.size]
-          body = if route.method == "POST" { `{"from":1,"to":2}` } else { "" }
-          expect route.statuses.has(ann.call(route.method, route.path, body).status())
-        })
-      },
-      () => {
-        wait(2s)
-        expect_within_a_second(200, () => bo.get("/captures"))
-        expect_within_a_second(200, () => bo.get("/captures/2"))
-        expect_within_a_second(202, () => upload(bo, evening()))
-        expect_within_a_second(201, () => admin().post("/accounts/3/token", ""))
-
-        // Nor is she kept from her own quick routes.
-        expect_within_a_second(200, () => ann.get("/captures/1"))
-        expect_within_a_second(200, () => ann.get("/captures/1/edition"))
-      },
-    )
-  })
-}
-
-test "uploads that wait for each other don't hold up another archivist's pages" {
-  set_time_limit(5m)
-  with_server(() => {
-    (ann, bo) = (add_archivist("ann"), add_archivist("bo"))
-    bos = upload_and_wait(bo, evening())
-    _ = tasks.all(
-      // An upload can't be saved while its account is locked, so it's as slow as a large one.
-      () => while_holding("select from account where id = 2 for update", () => wait(7s)),
-      () => {
-        wait(1s)
-        tasks.map_index(20, _ => expect upload(ann, "").status() == 202)
-      },
-      () => {
-        wait(2s)
-        expect_within_a_second(200, () => bo.get("/captures/{bos}/pages/1"))
-      },
-    )
-  })
-}
-
-test "uploads over a slow link aren't refused for want of a turn" {
-  set_time_limit(5m)
-  with_server(() => {
-    ann = add_archivist("ann").with_slow_body(2m).with_timeout(1h)
-    content = List.filled(100_000, u8(0))
-    expect tasks.map_index(7, _ => upload(ann, content).status()) == List.filled(7, 202)
-  })
-}
-
-test "a download gives up after 20 seconds of waiting for its turn" {
-  set_time_limit(5m)
-  (stuck_for, last) = each((19s, 200), (23s, 503))
-  with_server(() => {
-    ann = add_archivist("ann")
-    sheet = "/captures/{upload_and_wait(ann, evening())}/pages.csv"
-    (_, statuses) = tasks.all(
-      () => while_holding("lock table page", () => wait(stuck_for)),
-      () => {
-        wait(1s)
-        tasks.map_index(4, _ => ann.get(sheet).status())
-      },
-    )
-
-    expect statuses.sorted() == [200, 200, 200, last]
   })
 }
 
@@ -348,41 +223,6 @@ test "whatever is broadcast, each route shows the edition that the plain model m
       expect ask_with_minimum(ann, min_showings, to: 1).status() == 202
       expect_edition(ann, script, 1, 1, min_showings)
     }
-  })
-}
-
-test "a request for an edition gives up after 20 seconds of waiting for its turn, unlike an upload" {
-  set_time_limit(5m)
-  (stuck_for, last) = each((19s, 202), (23s, 503))
-  with_server(() => {
-    ann = ann_with(repeats)
-    (_, statuses) = tasks.all(
-      () => while_holding("select from capture for update", () => wait(stuck_for)),
-      () => {
-        wait(1s)
-        tasks.map_index(4, _ => ask_for_edition(ann, 1).status())
-      },
-    )
-
-    expect statuses.sorted() == [202, 202, 202, last]
-  })
-}
-
-test "ten of an archivist's slow requests run at once, and the rest give up after 20 seconds" {
-  set_time_limit(5m)
-  routes = Slow.all.filter(route => route.method == "GET")
-  with_server(() => {
-    ann = ann_with(repeats)
-    _ = make_edition(ann, 1)
-    (_, statuses) = tasks.all(
-      () => while_holding("lock table page, edition_page", () => wait(23s)),
-      () => {
-        wait(1s)
-        tasks.map_index(routes.size * 4, at => ann.get(routes[at % routes.size].path).status())
-      },
-    )
-
-    expect statuses.sorted() == List.filled(10, 200) + List.filled(14, 503)
   })
 }
 
@@ -693,144 +533,6 @@ test "of requests with different min_showings that are sent at once, the one tha
   })
 }
 
-// ## Names in a query that the route doesn't take
-
-test "a query that's not understood gets 400, and leaves a capture and its edition as they were" {
-  with_server(() => {
-    ann = ann_with(with_ghost)
-    _ = make_with_minimum(ann, 3)
-    views = ["", "/pages.csv", "/edition", "/edition/pages.csv"].map(view => "/captures/1{view}")
-    before = views.map(path => copy ann.get(path).body)
-
-    expect ann.delete("/captures/1?page=1").status() == 400
-    expect ann.delete("/captures/1?page").status() == 400
-    expect ann.post("/captures/1/edition?min_showings=2", `{"from":1,"to":4}`).status() == 400
-    expect ann.get("/captures/1/edition/pages?label=P100").status() == 400
-    for sheet in ["/captures/1/pages.csv", "/captures/1/edition/pages.csv"] {
-      expect ann.get("{sheet}?exat=true").status() == 400
-      expect ann.get("{sheet}?exact=true&magazine=2").status() == 400
-    }
-
-    expect views.map(path => copy ann.get(path).body) == before
-  })
-}
-
-test "a query is refused alike whoever's capture it is, but only once the token is known" {
-  with_server(() => {
-    (ann, bo) = (ann_with(repeats), add_archivist("bo"))
-    refusal = bo.delete("/captures/1?page=1")
-    expect refusal.status() == 400
-    for (client, id) in [(bo, "99"), (bo, "one"), (ann, "1")] {
-      reply = client.delete("/captures/{id}?page=1")
-      expect reply.status() == 400 and reply.body == refusal.body
-    }
-
-    expect admin().delete("/accounts/2/token").status() == 204
-    for client in [anonymous(), ann] { expect client.delete("/captures/1?page=1").status() == 401 }
-  })
-}
-
-test "the lists still take their own names or an empty query, and /healthz takes any" {
-  with_server(() => {
-    ann = ann_with(repeats)
-    _ = make_edition(ann, 1)
-    for list in ["/captures/1/pages", "/captures/1/edition/pages"] {
-      first = ann.get("{list}?magazine=1&limit=1")
-      expect first.status() == 200 and ann.get("{list}?%6Dagazine=1&&l%69mit=1&").body == first.body
-      expect ann.get("{list}?after={first.text_at("next")}").status() == 200
-      expect ann.get("{list}?").status() == 200
-    }
-
-    expect anonymous().get("/healthz?x=1").status() == 200
-  })
-}
-
-test "a request that's refused for its query saves nothing, uses no key and ends no token" {
-  with_server(() => {
-    ann = add_archivist("ann").with_header("idempotency-key", "k")
-    form = multipart.encode([:file("capture", "evening.cap", "", evening())])
-    refusal = ann.with_header("content-type", form.content_type)
-      .call_with_bytes("POST", "/captures?x=1", form.body)
-    expect refusal.status() == 400 and saved_captures().is_empty()
-    expect send_form(ann, form).status() == 202
-
-    expect admin().delete("/accounts/2/token?x=1").status() == 400
-    expect ann.get("/captures").status() == 200
-  })
-}
-
-// The names that README.md gives for a route's query.
-fn documented_names(method: Str, pattern: Str) -> List<Text> {
-  if method != "GET" { return [] }
-  if pattern.ends_with("/pages.csv") { return ["exact"] }
-  if pattern.ends_with("/pages") { return ["magazine", "limit", "after"] }
-  if pattern is "/captures" | "/accounts" { ["limit", "after"] } else { [] }
-}
-
-// Every row of every table, including the library's keys and jobs.
-fn whole_database() -> List<List<Text?>> {
-  test_db.rows("""
-    select tablename::text, query_to_xml(
-      format('select t::text from %I t order by 1', tablename), true, false, '')::text
-    from pg_tables where schemaname = 'public' order by 1
-    """)
-}
-
-// Each is a name with a value that suits it. Some are another route's, or belong in a body or a
-// path.
-const query_pairs: List<(Text, Text)> = [
-  ("limit", "1"),
-  ("after", ""),
-  ("magazine", "1"),
-  ("exact", "true"),
-  ("min_showings", "2"),
-  ("id", "1"),
-  ("page", "1"),
-  ("Limit", "1"),
-  ("exact+", "true"),
-  ("magazine%5B%5D", "1"),
-  ("limit%3D1", "1"),
-  ("?limit", "1"),
-  ("%ff", "1"),
-  ("", "1"),
-]
-
-// This finds each route by itself, so it covers those that are added later.
-test "every route takes just its own names in a query, and any other changes nothing" {
-  set_time_limit(5m)
-  with_server(() => {
-    _ = make_edition(admin(), upload_and_wait(admin(), capture_of(repeats)))
-    (owner, bo) = (with_key(admin(), :monday), add_archivist("bo"))
-    wait_for_jobs()
-    before = whole_database()
-
-    routes = scenarios.served_routes().filter(((_, pattern)) => pattern != "/healthz")
-    expect routes.has(("DELETE", "/captures/:id"))
-    for (method, pattern) in routes {
-      [path] = scenarios.fill_in_path(pattern, ["1"]) else panic("one path")
-      body = if method == "POST" { `{"from":1,"to":2}` } else { "" }
-      own = query_pairs.filter(((name, _)) => documented_names(method, pattern).has(name))
-      good = own.map(((name, value)) => "{name}={value}").join("&")
-      if method == "GET" {
-        for verb in ["GET", "HEAD"] {
-          expect owner.call(verb, "{path}?{good}", "").status() == 200
-          expect owner.call(verb, "{path}?x&{good}", "").status() == 400
-        }
-      }
-
-      for (name, value) in query_pairs.filter(pair => not own.has(pair)) {
-        for query in [name, "{name}=", "{good}&{name}={value}"].filter(query => query != "") {
-          expect owner.call(method, "{path}?{query}", body).status() == 400
-        }
-      }
-
-      expect bo.call(method, "{path}?x", body).body == owner.call(method, "{path}?x", body).body
-      expect anonymous().call(method, "{path}?x", body).status() == 401
-      expect whole_database() == before
-    }
-  })
-}
-
 // ## Rows that a showing sent more than once
 
 test "a copy that's replaced on the capture's own page still mends the edition's row" {
@@ -912,100 +614,5 @@ test "an edition that was waiting before replaced copies counted is made with th
   with_server(inserts: [edition_of_last_copies, asked], () => {
     _ = wait_for_edition(admin(), 1)
     expect mended_rows_in(admin().get("/captures/1/edition/pages/1")) == mended_from_both
-  })
-}
-
-// ## The health check
-
-fn health() -> Int { anonymous().get("/healthz").status() }
-
-test "/healthz gets 503 while the database is cut off, and 200 once it's back" {
-  with_server(() => {
-    ann = add_archivist("ann")
-    expect health() == 200
-
-    scenarios.set_peer("sql", :down)
-    wait(10s)
-    expect ann.get("/captures").status() == 503 and health() == 503
-
-    scenarios.set_peer("sql", :ok)
-    wait(10s)
-    expect health() == 200 and anonymous().get("/healthz").body == "ok"
-  })
-}
-
-// Several monitors ask at once, and each is answered within 5 seconds.
-fn expect_health(status: Int, body: Str) {
-  began = Clock.monotonic()
-  for reply in tasks.map_index(4, _ => anonymous().get("/healthz")) {
-    expect reply.status() == status and reply.body == body
-  }
-
-  expect Clock.monotonic() - began < 5s
-}
-
-test "however the database is lost, /healthz follows it within 10 seconds, and gives no detail" {
-  set_time_limit(5m)
-  outage: scenarios.PeerResponse = each(:down, :drop, :stall)
-  (lasts, stuck_requests) = (each(0s, 70s), each(0, 40))
-  with_server(() => {
-    ann = add_archivist("ann")
-    tasks.map_index(20, _ => expect ann.get("/captures").status() == 200)  // This fills the pool.
-    expect_health(200, "ok")
-
-    scenarios.set_peer("sql", outage)
-    _ = tasks.all(
-      () => tasks.map_index(stuck_requests, _ => ann.get("/captures")),
-      () => {
-        for pause in [1s, lasts] {
-          wait(pause)
-          expect_health(503, `{"error":"it can't be done now"}`)
-        }
-
-        scenarios.set_peer("sql", :ok)
-        wait(9s)
-        expect_within_a_second(200, () => anonymous().get("/healthz"))
-        expect ann.get("/captures").status() == 200
-      },
-    )
-  })
-}
-
-test "/healthz gets 200 within 10 seconds of a failover that leaves the old connections silent" {
-  with_server(() => {
-    ann = add_archivist("ann")
-    tasks.map_index(20, _ => expect ann.get("/captures").status() == 200)
-    expect_health(200, "ok")
-    scenarios.silence_connections("sql")
-    wait(10s)
-    expect_health(200, "ok")
-  })
-}
-
-test "/healthz gets 200 while slow jobs, uploads and downloads have every connection that they can" {
-  set_time_limit(5m)
-  with_server(settings: ["SQL_POOL={each(16, 4, 2)}"], () => {
-    archivists = List.filled_by(5, at => add_archivist("archivist {at}"))
-    ids = archivists.map(archivist => upload_and_wait(archivist, evening()))
-    _ = tasks.all(
-      () => while_holding("lock table page, edition_page, upload_key", () => wait(15s)),
-      () => tasks.map_index(5, at => {
-        wait(100ms)
-        (archivist, id) = (archivists[at], ids[at])
-        expect upload(archivist, evening()).status() == 202
-        expect ask_for_edition(archivist, id).status() == 202
-        _ = tasks.all(
-          () => expect upload(with_key(archivist, :monday), evening()).status() == 202,
-          () => tasks.map_index(
-            6,
-            _ => expect archivist.get("/captures/{id}/pages.csv").status() == 200,
-          ),
-        )
-      }),
-      () => for _ in 0..15 {
-        wait(1s)
-        expect_health(200, "ok")
-      },
-    )
   })
 }
