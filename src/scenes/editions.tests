@@ -1,11 +1,12 @@
-// These tests run the real server beside an empty database, on a simulated network and clock.
+// Asking for an edition, and what it then has.
 import csv
 import random
 import sql
 import server/scenarios { wait }
-import ./broadcast { damaged, evening, packet, padded, repeats, sent_twice, with_ghost }
-import ./plain_edition
-import ./scenes/helpers {
+import ../broadcast { damaged, evening, packet, padded, repeats, sent_twice, with_ghost }
+import ../main
+import ../plain_edition
+import ./helpers {
   add_archivist, admin, ann_with, ask_for_edition, ask_with_minimum, count_of, expect_edition,
   headings_in, make_edition, make_with_minimum, mended_from_both, mended_rows_in, outcome,
   read_edition, rows_of, run_sql, upload_and_wait, wait_for_edition, while_holding, with_key,
@@ -14,7 +15,7 @@ import ./scenes/helpers {
 
 with main
 
-// ## Editions
+// ## Asking for one
 
 test "an edition is made in the background, and leaves its capture as it was" {
   with_server(() => {
@@ -36,6 +37,28 @@ test "an edition is made in the background, and leaves its capture as it was" {
     expect wait_for_edition(ann, 1) == [1, 4, 3, 1]
     expect own.map(path => copy ann.get(path).body) == before
     expect ann.get("/captures/1").int_at("pages") == 6
+  })
+}
+
+test "a capture that's still waiting can't have an edition" {
+  waiting: Sql = "insert into capture (archivist_id, file_name, content) values (1, 'a', '')"
+  with_server(inserts: [waiting], () => {
+    expect outcome(ask_for_edition(admin(), 1)) == "409 not_decoded"
+    expect admin().get("/captures/1/edition").status() == 404
+    expect read_edition(admin()) == Set.of(["404"])
+  })
+}
+
+test "each request replaces the edition, even under a used key" {
+  with_server(() => {
+    ann = ann_with(repeats)
+    keyed = with_key(ann, :monday)
+    expect make_edition(keyed, 1) == [1, 4, 3, 1]
+    expect make_edition(keyed, 1, 1, 2) == [1, 2, 2, 0]
+    expect make_edition(keyed, 1) == [1, 4, 3, 1]
+    expect ask_for_edition(keyed, 1).text_at("status") == "waiting"
+    expect wait_for_edition(ann, 1) == [1, 4, 3, 1]
+    expect count_of("select count(*) from edition_page") == 3
   })
 }
 
@@ -65,27 +88,36 @@ test "places that aren't a stretch of a header get 400, and leave the edition as
   })
 }
 
-test "a capture that's still waiting can't have an edition" {
-  waiting: Sql = "insert into capture (archivist_id, file_name, content) values (1, 'a', '')"
-  with_server(inserts: [waiting], () => {
-    expect outcome(ask_for_edition(admin(), 1)) == "409 not_decoded"
-    expect admin().get("/captures/1/edition").status() == 404
-    expect read_edition(admin()) == Set.of(["404"])
+test "a min_showings that isn't a whole number from 1 to 1,000,000 gets 400, and changes nothing" {
+  with_server(() => {
+    ann = ann_with(with_ghost)
+    _ = make_with_minimum(ann, 2)
+    for value in ["0", "-1", "1.5", `"2"`, "1000001", "null", "true", "[2]", "1e30"] {
+      body = `{"from":1,"to":4,"min_showings":` + value + "}"
+      expect ann.post("/captures/1/edition", body).status() == 400
+      expect ann.get("/captures/1/edition").body
+        == `{"from":1,"to":4,"min_showings":2,"status":"ready","pages":2,"unlabeled":2}`
+    }
+
+    // A misspelled name isn't taken as one that was left out.
+    expect ann.post("/captures/1/edition", `{"from":1,"to":4,"min_showing":2}`).status() == 400
+    expect_edition(ann, with_ghost, 1, 4, 2)
   })
 }
 
-test "each request replaces the edition, even under a used key" {
+test "min_showings is 1 if it's left out, whatever it was before" {
   with_server(() => {
-    ann = ann_with(repeats)
-    keyed = with_key(ann, :monday)
-    expect make_edition(keyed, 1) == [1, 4, 3, 1]
-    expect make_edition(keyed, 1, 1, 2) == [1, 2, 2, 0]
-    expect make_edition(keyed, 1) == [1, 4, 3, 1]
-    expect ask_for_edition(keyed, 1).text_at("status") == "waiting"
+    ann = ann_with(with_ghost)
+    _ = make_with_minimum(ann, 2)
+    expect ask_for_edition(ann, 1).int_at("min_showings") == 1
     expect wait_for_edition(ann, 1) == [1, 4, 3, 1]
-    expect count_of("select count(*) from edition_page") == 3
+    expect headings_in(ann.get("/captures/1/edition/pages"))
+      == ["1 1 P100 2", "2 1 P103 1", "3 1 P110 3"]
+    expect_edition(ann, with_ghost, 1, 4, 1)
   })
 }
+
+// ## Reading it
 
 test "an edition's pages are listed in order, a few at a time or by magazine" {
   with_server(() => {
@@ -127,6 +159,19 @@ test "an empty capture's edition has no pages" {
   })
 }
 
+test "an edition's pages and rows come in order, however they're stored" {
+  with_server(() => {
+    ann = ann_with(repeats)
+    _ = make_edition(ann, 1)
+
+    // An update moves a row to the end of its table.
+    run_sql("update edition_page set label = label where number = 1")
+    run_sql("update edition_row set text = text where number = 0")
+    run_sql("analyze edition_page, edition_row")
+    expect_edition(ann, repeats, 1, 4)
+  })
+}
+
 test "whatever is broadcast, each route shows the edition that the plain model makes" {
   set_time_limit(5m)
   var rng = random.new(each(1, 2, 3, 4, 5, 6))
@@ -145,20 +190,7 @@ test "whatever is broadcast, each route shows the edition that the plain model m
   })
 }
 
-test "an edition's pages and rows come in order, however they're stored" {
-  with_server(() => {
-    ann = ann_with(repeats)
-    _ = make_edition(ann, 1)
-
-    // An update moves a row to the end of its table.
-    run_sql("update edition_page set label = label where number = 1")
-    run_sql("update edition_row set text = text where number = 0")
-    run_sql("analyze edition_page, edition_row")
-    expect_edition(ann, repeats, 1, 4)
-  })
-}
-
-// ## Pages that were seen too seldom
+// ## Which showings make a page
 
 test "a page with too few showings is left out of the edition, but not out of its capture" {
   with_server(() => {
@@ -191,18 +223,6 @@ test "a higher min_showings keeps fewer pages, or none" {
   })
 }
 
-test "min_showings is 1 if it's left out, whatever it was before" {
-  with_server(() => {
-    ann = ann_with(with_ghost)
-    _ = make_with_minimum(ann, 2)
-    expect ask_for_edition(ann, 1).int_at("min_showings") == 1
-    expect wait_for_edition(ann, 1) == [1, 4, 3, 1]
-    expect headings_in(ann.get("/captures/1/edition/pages"))
-      == ["1 1 P100 2", "2 1 P103 1", "3 1 P110 3"]
-    expect_edition(ann, with_ghost, 1, 4, 1)
-  })
-}
-
 test "showings are counted in each magazine, and a kept page's rows need only half of them" {
   with_server(() => {
     ann = ann_with([(1, 0, "P100"), (2, 0, "P100"), (2, 1, "Draw"), (3, 0, "P100"), (2, 0, "P100")])
@@ -216,24 +236,7 @@ test "showings are counted in each magazine, and a kept page's rows need only ha
   })
 }
 
-test "a min_showings that isn't a whole number from 1 to 1,000,000 gets 400, and changes nothing" {
-  with_server(() => {
-    ann = ann_with(with_ghost)
-    _ = make_with_minimum(ann, 2)
-    for value in ["0", "-1", "1.5", `"2"`, "1000001", "null", "true", "[2]", "1e30"] {
-      body = `{"from":1,"to":4,"min_showings":` + value + "}"
-      expect ann.post("/captures/1/edition", body).status() == 400
-      expect ann.get("/captures/1/edition").body
-        == `{"from":1,"to":4,"min_showings":2,"status":"ready","pages":2,"unlabeled":2}`
-    }
-
-    // A misspelled name isn't taken as one that was left out.
-    expect ann.post("/captures/1/edition", `{"from":1,"to":4,"min_showing":2}`).status() == 400
-    expect_edition(ann, with_ghost, 1, 4, 2)
-  })
-}
-
-// ## Rows that a showing sent more than once
+// ## Which copies mend a row
 
 test "a copy that's replaced on the capture's own page still mends the edition's row" {
   with_server(() => {
