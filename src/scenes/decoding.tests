@@ -2,14 +2,12 @@
 import multipart
 import sql
 import tasks
-import server/db
 import server/scenarios { becomes_true, move_clock, wait }
-import server/test_db
 import ../broadcast { capture_of, damaged, evening, packet, padded }
 import ../main
 import ./helpers {
-  add_archivist, admin, count_of, listed, rows_of, send_form, upload, upload_and_wait,
-  wait_for_decoding, while_holding, with_server,
+  add_archivist, admin, count_of, listed, rows_of, run_sql, send_form, upload, upload_and_wait,
+  wait_for_decoding, wait_for_jobs, while_holding, with_server,
 }
 
 with main
@@ -129,9 +127,7 @@ test "a capture whose rows are refused for a month shows none of its pages, and 
     expect admin().get("/captures/{id}/pages").status() == 409
     expect count_of("select count(*) from page") == 0
 
-    with db.Pool = db.new_pool(), db.Db = test_db.of_scene() {
-      _ = db.execute(db.unchecked("alter table page_row drop constraint refused"))
-    }
+    run_sql("alter table page_row drop constraint refused")
 
     wait_for_decoding(admin(), id)
     expect rows_of(admin(), id, 2).size == 3
@@ -149,11 +145,9 @@ test "a job that's run again after its pages were saved changes nothing, and end
     saved = [capture, "{capture}/pages.csv"].map(path => copy admin().get(path).body)
     expect becomes_true(10m, () => count_of("select tries from st_jobs") >= 2)
 
-    with db.Pool = db.new_pool(), db.Db = test_db.of_scene() {
-      _ = db.execute(db.unchecked("drop trigger kept on st_call"))
-    }
+    run_sql("drop trigger kept on st_call")
 
-    expect becomes_true(1h, () => count_of("select count(*) from st_jobs") == 0)
+    wait_for_jobs()
     expect [capture, "{capture}/pages.csv"].map(path => copy admin().get(path).body) == saved
   })
 }

@@ -1,6 +1,6 @@
 // Deleting a capture, even while it's being decoded or read, or its edition is being made.
 import tasks
-import server/scenarios { TestClient, becomes_true, wait }
+import server/scenarios { TestClient, wait }
 import ../broadcast { capture_of, evening, packet, padded, repeats }
 import ../main
 import ./helpers {
@@ -32,7 +32,7 @@ test "a capture that's deleted at any point in its decoding leaves nothing behin
       expect ann.delete("/captures/{id}").status() == 204
     })
 
-    expect becomes_true(1m, () => count_of("select count(*) from st_jobs") == 0)
+    wait_for_jobs(1m)
     expect count_of("select count(*) from page") == 0
     expect count_of("select count(*) from page_row") == 0
   })

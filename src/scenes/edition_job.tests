@@ -5,9 +5,9 @@ import server/scenarios { becomes_true, kill, move_clock, start, wait }
 import ../broadcast { padded, repeats, with_ghost }
 import ../main
 import ./helpers {
-  ann_with, ask_for_edition, ask_with_minimum, count_of, expect_edition, expect_within_a_second,
-  make_edition, mended_rows_in, outcome, read_edition, run_sql, wait_for_edition, wait_for_jobs,
-  while_holding, with_server,
+  ann_with, ask_for_edition, count_of, expect_edition, expect_within_a_second, make_edition,
+  mended_rows_in, outcome, read_edition, run_sql, wait_for_edition, wait_for_jobs, while_holding,
+  with_server,
 }
 
 with main
@@ -73,9 +73,9 @@ test "of two requests that differ only in min_showings, the later stands, even t
   with_server(() => {
     ann = ann_with(with_ghost)
     while_holding("lock table edition_row", () => {
-      expect ask_with_minimum(ann, earlier).status() == 202
+      expect ask_for_edition(ann, 1, min_showings: earlier).status() == 202
       wait(2s)  // So its save is under way.
-      expect ask_with_minimum(ann, later).status() == 202
+      expect ask_for_edition(ann, 1, min_showings: later).status() == 202
       if crashes {
         kill()
         start([])
@@ -188,7 +188,8 @@ test "of requests with different min_showings that are sent at once, the one tha
   with_server(() => {
     ann = ann_with(with_ghost)
     simulate(only: [], () => {
-      expect tasks.map([2, 3], minimum => ask_with_minimum(ann, minimum).status()) == [202, 202]
+      replies = tasks.map([2, 3], minimum => ask_for_edition(ann, 1, min_showings: minimum))
+      expect replies.map(reply => reply.status()) == [202, 202]
     })
 
     wait_for_jobs()

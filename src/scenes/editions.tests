@@ -7,10 +7,9 @@ import ../broadcast { damaged, evening, packet, padded, repeats, sent_twice, wit
 import ../main
 import ../plain_edition
 import ./helpers {
-  add_archivist, admin, ann_with, ask_for_edition, ask_with_minimum, count_of, expect_edition,
-  headings_in, make_edition, make_with_minimum, mended_from_both, mended_rows_in, outcome,
-  read_edition, rows_of, run_sql, upload_and_wait, wait_for_edition, while_holding, with_key,
-  with_server,
+  add_archivist, admin, ann_with, ask_for_edition, count_of, expect_edition, headings_in,
+  make_edition, mended_from_both, mended_rows_in, outcome, read_edition, rows_of, run_sql,
+  upload_and_wait, wait_for_edition, while_holding, with_key, with_server,
 }
 
 with main
@@ -91,7 +90,7 @@ test "places that aren't a stretch of a header get 400, and leave the edition as
 test "a min_showings that isn't a whole number from 1 to 1,000,000 gets 400, and changes nothing" {
   with_server(() => {
     ann = ann_with(with_ghost)
-    _ = make_with_minimum(ann, 2)
+    _ = make_edition(ann, 1, min_showings: 2)
     for value in ["0", "-1", "1.5", `"2"`, "1000001", "null", "true", "[2]", "1e30"] {
       body = `{"from":1,"to":4,"min_showings":` + value + "}"
       expect ann.post("/captures/1/edition", body).status() == 400
@@ -108,7 +107,7 @@ test "a min_showings that isn't a whole number from 1 to 1,000,000 gets 400, and
 test "min_showings is 1 if it's left out, whatever it was before" {
   with_server(() => {
     ann = ann_with(with_ghost)
-    _ = make_with_minimum(ann, 2)
+    _ = make_edition(ann, 1, min_showings: 2)
     expect ask_for_edition(ann, 1).int_at("min_showings") == 1
     expect wait_for_edition(ann, 1) == [1, 4, 3, 1]
     expect headings_in(ann.get("/captures/1/edition/pages"))
@@ -184,7 +183,7 @@ test "whatever is broadcast, each route shows the edition that the plain model m
     }
 
     for min_showings in [2, 3] {
-      expect ask_with_minimum(ann, min_showings, to: 1).status() == 202
+      expect ask_for_edition(ann, 1, 1, 1, min_showings).status() == 202
       expect_edition(ann, script, 1, 1, min_showings)
     }
   })
@@ -195,7 +194,7 @@ test "whatever is broadcast, each route shows the edition that the plain model m
 test "a page with too few showings is left out of the edition, but not out of its capture" {
   with_server(() => {
     ann = ann_with(with_ghost)
-    expect make_with_minimum(ann, 2) == [2, 2]
+    expect make_edition(ann, 1, min_showings: 2) == [1, 4, 2, 2]
     expect headings_in(ann.get("/captures/1/edition/pages")) == ["1 1 P100 2", "2 1 P110 3"]
 
     page = ann.get("/captures/1/edition/pages/2")
@@ -212,10 +211,10 @@ test "a page with too few showings is left out of the edition, but not out of it
 test "a higher min_showings keeps fewer pages, or none" {
   with_server(() => {
     ann = ann_with(with_ghost)
-    expect make_with_minimum(ann, 3) == [1, 4]
+    expect make_edition(ann, 1, min_showings: 3) == [1, 4, 1, 4]
     expect headings_in(ann.get("/captures/1/edition/pages")) == ["1 1 P110 3"]
     for min_showings in [4, 1_000_000] {
-      expect make_with_minimum(ann, min_showings) == [0, 7]
+      expect make_edition(ann, 1, min_showings: min_showings) == [1, 4, 0, 7]
       expect headings_in(ann.get("/captures/1/edition/pages")).is_empty()
       expect ann.get("/captures/1/edition/pages.csv?exact=true").body.lines()
         == ["page,magazine,label,row,text,copies,used,lost"]
@@ -226,7 +225,7 @@ test "a higher min_showings keeps fewer pages, or none" {
 test "showings are counted in each magazine, and a kept page's rows need only half of them" {
   with_server(() => {
     ann = ann_with([(1, 0, "P100"), (2, 0, "P100"), (2, 1, "Draw"), (3, 0, "P100"), (2, 0, "P100")])
-    expect make_with_minimum(ann, 2) == [1, 2]
+    expect make_edition(ann, 1, min_showings: 2) == [1, 4, 1, 2]
     expect headings_in(ann.get("/captures/1/edition/pages")) == ["1 2 P100 2"]
     expect headings_in(ann.get("/captures/1/edition/pages?magazine=1")).is_empty()
 

@@ -26,24 +26,26 @@ pub fn with_server(
 
 // ## Clients
 
-pub fn with_token(name: Str, token: Str) -> TestClient {
+fn with_token(name: Str, token: Str) -> TestClient {
   as_user(name).with_header("authorization", "Bearer {token}")
 }
 
 pub fn admin() -> TestClient { with_token("admin", admin_token) }
 
+// Returns its id.
+fn add_account(by: TestClient, name: Str, role: Str) -> Int {
+  by.post("/accounts", json.object().text("name", name).text("role", role).finish()).int_at("id")
+}
+
+pub fn add_staff(by: TestClient, name: Str) -> Int { add_account(by, name, "staff") }
+
+// Returns a client who has the new token.
+pub fn issue_token(by: TestClient, id: Int, name: Str? = none) -> TestClient {
+  with_token(name else "account {id}", by.post("/accounts/{id}/token", "").text_at("token"))
+}
+
 pub fn add_archivist(name: Str) -> TestClient {
-  body = json.object().text("name", name).text("role", "archivist").finish()
-  id = admin().post("/accounts", body).int_at("id")
-  with_token(name, admin().post("/accounts/{id}/token", "").text_at("token"))
-}
-
-pub fn add_staff(by: TestClient, name: Str) -> Int {
-  by.post("/accounts", json.object().text("name", name).text("role", "staff").finish()).int_at("id")
-}
-
-pub fn issue_token(by: TestClient, id: Int) -> TestClient {
-  with_token("account {id}", by.post("/accounts/{id}/token", "").text_at("token"))
+  issue_token(admin(), add_account(admin(), name, "archivist"), name)
 }
 
 pub type KeyHeader = absent | monday | tuesday
@@ -94,8 +96,8 @@ pub fn run_sql(statement: Sql) {
   }
 }
 
-pub fn wait_for_jobs() {
-  expect becomes_true(1h, () => count_of("select count(*) from st_jobs") == 0)
+pub fn wait_for_jobs(limit: Duration = 1h) {
+  expect becomes_true(limit, () => count_of("select count(*) from st_jobs") == 0)
 }
 
 // Runs `f` while the test has `lock`. A statement takes none of a scene's time, so making it wait
@@ -152,14 +154,16 @@ pub fn rows_of(client: TestClient, id: Int, page: Int) -> List<Text> {
 
 // ## Editions
 
-pub fn ask_for_edition(client: TestClient, id: Int, from: Int = 1, to: Int = 4) -> Reply {
-  client.post("/captures/{id}/edition", json.object().put("from", from).put("to", to).finish())
-}
-
-// Asks for an edition of the first capture.
-pub fn ask_with_minimum(client: TestClient, min_showings: Int, to: Int = 4) -> Reply {
-  body = json.object().put("from", 1).put("to", to).put("min_showings", min_showings).finish()
-  client.post("/captures/1/edition", body)
+pub fn ask_for_edition(
+  client: TestClient,
+  id: Int,
+  from: Int = 1,
+  to: Int = 4,
+  min_showings: Int? = none,
+) -> Reply {
+  var body = json.object().put("from", from).put("to", to)
+  if min_showings is some(minimum) { body = body.put("min_showings", minimum) }
+  client.post("/captures/{id}/edition", body.finish())
 }
 
 // Returns its `from`, `to`, `pages` and `unlabeled`.
@@ -170,18 +174,18 @@ pub fn wait_for_edition(client: TestClient, id: Int) -> List<Int> {
   ["from", "to", "pages", "unlabeled"].map(field => summary.int_at(field))
 }
 
-pub fn make_edition(client: TestClient, id: Int, from: Int = 1, to: Int = 4) -> List<Int> {
-  expect ask_for_edition(client, id, from, to).status() == 202
+// Returns what `wait_for_edition` does.
+pub fn make_edition(
+  client: TestClient,
+  id: Int,
+  from: Int = 1,
+  to: Int = 4,
+  min_showings: Int? = none,
+) -> List<Int> {
+  accepted = ask_for_edition(client, id, from, to, min_showings)
+  waiting = json.object().put("from", from).put("to", to).put("min_showings", min_showings else 1)
+  expect accepted.status() == 202 and accepted.body == waiting.text("status", "waiting").finish()
   wait_for_edition(client, id)
-}
-
-// Returns its `pages` and `unlabeled`.
-pub fn make_with_minimum(client: TestClient, min_showings: Int) -> List<Int> {
-  accepted = ask_with_minimum(client, min_showings)
-  expect accepted.status() == 202
-  expect accepted.body
-    == "\{\"from\":1,\"to\":4,\"min_showings\":{min_showings},\"status\":\"waiting\"}"
-  copy wait_for_edition(client, 1)[2..]
 }
 
 pub fn headings_in(reply: Reply) -> List<Text> {

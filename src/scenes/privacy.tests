@@ -9,8 +9,8 @@ import ../access
 import ../broadcast { evening, packet, padded, repeats }
 import ../main
 import ./helpers {
-  add_archivist, admin, ann_with, ask_for_edition, make_edition, read_edition, upload,
-  upload_and_wait, wait_for_decoding, wait_for_edition, with_server, with_token,
+  add_archivist, add_staff, admin, ann_with, ask_for_edition, issue_token, make_edition,
+  read_edition, upload, upload_and_wait, wait_for_decoding, wait_for_edition, with_server,
 }
 
 with main
@@ -18,13 +18,13 @@ with main
 test "staff can't reach someone's captures as themselves, but can issue a token that does" {
   with_server(() => {
     ann = add_archivist("ann")
-    expect admin().post("/accounts", `{"name":"sam","role":"staff"}`).int_at("id") == 3
-    sam = with_token("sam", admin().post("/accounts/3/token", "").text_at("token"))
+    expect add_staff(admin(), "sam") == 3
+    sam = issue_token(admin(), 3)
     for (account, client) in [(2, ann), (1, admin())] {
       capture = "/captures/{upload_and_wait(client, evening())}"
       expect sam.get(capture).status() == 404 and sam.delete(capture).status() == 404
 
-      as_them = with_token("sam", sam.post("/accounts/{account}/token", "").text_at("token"))
+      as_them = issue_token(sam, account)
       expect as_them.get("{capture}/pages.csv").status() == 200
       expect as_them.delete(capture).status() == 204
     }

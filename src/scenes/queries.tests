@@ -5,8 +5,8 @@ import server/test_db
 import ../broadcast { capture_of, evening, repeats, with_ghost }
 import ../main
 import ./helpers {
-  add_archivist, admin, ann_with, make_edition, make_with_minimum, saved_captures, send_form,
-  upload_and_wait, wait_for_jobs, with_key, with_server,
+  add_archivist, admin, ann_with, make_edition, saved_captures, send_form, upload_and_wait,
+  wait_for_jobs, with_key, with_server,
 }
 
 with main
@@ -14,7 +14,7 @@ with main
 test "a query that's not understood gets 400, and leaves a capture and its edition as they were" {
   with_server(() => {
     ann = ann_with(with_ghost)
-    _ = make_with_minimum(ann, 3)
+    _ = make_edition(ann, 1, min_showings: 3)
     views = ["", "/pages.csv", "/edition", "/edition/pages.csv"].map(view => "/captures/1{view}")
     before = views.map(path => copy ann.get(path).body)
 

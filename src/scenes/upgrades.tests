@@ -2,13 +2,12 @@
 import sql
 import server/db { Schema }
 import server/scenarios { wait }
-import server/test_db
 import ../broadcast { padded, with_ghost }
 import ../database
 import ../main
 import ./helpers {
-  add_archivist, admin, count_of, expect_edition, make_edition, mended_from_both, mended_rows_in,
-  outcome, rows_of, upload, wait_for_edition, with_key, with_server, with_token,
+  add_archivist, admin, count_of, expect_edition, issue_token, make_edition, mended_from_both,
+  mended_rows_in, outcome, rows_of, run_sql, upload, wait_for_edition, with_key, with_server,
 }
 
 with main
@@ -23,7 +22,7 @@ test "pages that were saved before they named an archivist are still theirs alon
     insert into page_row values (1, 1, 0, rpad('ANN', 40)), (2, 1, 0, rpad('ADMIN', 40))
     """
   with_server(database.Migrations.steps[..6], inserts: [saved], () => {
-    ann = with_token("ann", admin().post("/accounts/2/token", "").text_at("token"))
+    ann = issue_token(admin(), 2)
     expect rows_of(ann, 1, 1) == ["0 {padded("ANN")}"]
     expect rows_of(admin(), 2, 1) == ["0 {padded("ADMIN")}"]
     expect ann.get("/captures/2/pages/1").status() == 404
@@ -38,9 +37,7 @@ test "a key that was used before files were recorded calls no file done" {
   with_server(() => {
     ann = with_key(add_archivist("ann"), :monday)
     expect outcome(upload(ann, "first")) == "202"
-    with db.Pool = db.new_pool(), db.Db = test_db.of_scene() {
-      _ = db.execute(db.unchecked("delete from upload_key"))
-    }
+    run_sql("delete from upload_key")
 
     expect ["first", "other"].all(content => outcome(upload(ann, content)) == "409 key_reused")
   })
