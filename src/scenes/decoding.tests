@@ -6,8 +6,8 @@ import server/scenarios { becomes_true, move_clock, wait }
 import ../broadcast { capture_of, damaged, evening, packet, padded }
 import ../main
 import ./helpers {
-  add_archivist, admin, count_of, listed, rows_of, run_sql, send_form, upload, upload_and_wait,
-  wait_for_decoding, wait_for_jobs, while_holding, with_server,
+  add_archivist, admin, count_of, hold_at, hold_lock, listed, rows_of, run_sql, send_form, upload,
+  upload_and_wait, visits_to_hold, wait_for_decoding, wait_for_jobs, while_holding, with_server,
 }
 
 with main
@@ -164,14 +164,8 @@ const points_in_save: [Sql] = [
 test "a save that's slow at any point isn't begun again" {
   set_time_limit(5m)
   (point, delay) = (each(points_in_save), each(45s, 25m))
-  hold: Sql = """
-    create sequence visits;
-    create function hold() returns trigger language plpgsql
-    as 'begin perform nextval(''visits''), pg_advisory_xact_lock(1); return null; end';
-    {point} for each row execute function hold()
-    """
-  with_server(inserts: [hold], () => {
-    while_holding("select pg_advisory_xact_lock(1)", () => {
+  with_server(inserts: [hold_at(point)], () => {
+    while_holding(hold_lock, () => {
       expect upload(admin(), packet(1, 0, "NEWS")).status() == 202
       wait(delay)
       expect admin().get("/captures/1/pages").status() == 409
@@ -179,6 +173,6 @@ test "a save that's slow at any point isn't begun again" {
 
     wait_for_decoding(admin(), 1)
     expect rows_of(admin(), 1, 1) == ["0 {padded("NEWS")}"]
-    expect count_of("select last_value from visits") == 1
+    expect visits_to_hold() == 1
   })
 }

@@ -5,9 +5,9 @@ import server/scenarios { becomes_true, kill, move_clock, start, wait }
 import ../broadcast { padded, repeats, with_ghost }
 import ../main
 import ./helpers {
-  ann_with, ask_for_edition, count_of, expect_edition, expect_within_a_second, make_edition,
-  mended_rows_in, outcome, read_edition, run_sql, wait_for_edition, wait_for_jobs, while_holding,
-  with_server,
+  ann_with, ask_for_edition, count_of, expect_edition, expect_within_a_second, hold_at, hold_lock,
+  make_edition, mended_rows_in, outcome, read_edition, run_sql, visits_to_hold, wait_for_edition,
+  wait_for_jobs, while_holding, with_server,
 }
 
 with main
@@ -120,22 +120,16 @@ test "a job that waited for another's save leaves that edition alone" {
 
 test "a slow save of an edition isn't begun again, and two requests for it make it once" {
   set_time_limit(5m)
-  hold: Sql = """
-    create sequence visits;
-    create function hold() returns trigger language plpgsql
-    as 'begin perform nextval(''visits''), pg_advisory_xact_lock(1); return null; end';
-    create trigger held after insert on edition_row for each row execute function hold()
-    """
-  with_server(inserts: [hold], () => {
+  with_server(inserts: [hold_at("create trigger held after insert on edition_row")], () => {
     ann = ann_with([(1, 0, "P100")])
-    while_holding("select pg_advisory_xact_lock(1)", () => {
+    while_holding(hold_lock, () => {
       for _ in 0..2 { expect ask_for_edition(ann, 1).status() == 202 }
       wait(25m)
     })
 
     wait_for_jobs()
     expect wait_for_edition(ann, 1) == [1, 4, 1, 0]
-    expect count_of("select last_value from visits") == 1
+    expect visits_to_hold() == 1
   })
 }
 

@@ -1,7 +1,6 @@
 // Asking for an edition, and what it then has.
 import csv
 import random
-import sql
 import server/scenarios { wait }
 import ../broadcast { damaged, evening, packet, padded, repeats, sent_twice, with_ghost }
 import ../main
@@ -9,7 +8,7 @@ import ../plain_edition
 import ./helpers {
   add_archivist, admin, ann_with, ask_for_edition, count_of, expect_edition, headings_in,
   make_edition, mended_from_both, mended_rows_in, outcome, read_edition, rows_of, run_sql,
-  upload_and_wait, wait_for_edition, while_holding, with_key, with_server,
+  upload_and_wait, wait_for_edition, waiting_capture, while_holding, with_key, with_server,
 }
 
 with main
@@ -40,8 +39,7 @@ test "an edition is made in the background, and leaves its capture as it was" {
 }
 
 test "a capture that's still waiting can't have an edition" {
-  waiting: Sql = "insert into capture (archivist_id, file_name, content) values (1, 'a', '')"
-  with_server(inserts: [waiting], () => {
+  with_server(inserts: [waiting_capture()], () => {
     expect outcome(ask_for_edition(admin(), 1)) == "409 not_decoded"
     expect admin().get("/captures/1/edition").status() == 404
     expect read_edition(admin()) == Set.of(["404"])

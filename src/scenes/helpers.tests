@@ -115,6 +115,26 @@ pub fn while_holding(lock: Sql, f: fn()) {
   }
 }
 
+// Adds the trigger that begins with `point`. There a save counts its visit, and waits while the
+// test has `hold_lock`.
+pub fn hold_at(point: Sql) -> Sql {
+  """
+    create sequence visits;
+    create function hold() returns trigger language plpgsql
+    as 'begin perform nextval(''visits''), pg_advisory_xact_lock(1); return null; end';
+    {point} for each row execute function hold()
+    """
+}
+
+pub const hold_lock: Sql = "select pg_advisory_xact_lock(1)"
+
+pub fn visits_to_hold() -> Int { count_of("select last_value from visits") }
+
+// Adds a capture of the admin's. It has no job, so it stays waiting.
+pub fn waiting_capture(script: Script = []) -> Sql {
+  "insert into capture (archivist_id, file_name, content) values (1, 'a', {capture_of(script)})"
+}
+
 // ## Captures
 
 pub fn send_form(client: TestClient, form: multipart.EncodedForm) -> Reply {

@@ -3,7 +3,9 @@ import csv
 import sql
 import ../broadcast { Words, evening, packet, padded }
 import ../main
-import ./helpers { add_archivist, admin, listed, rows_of, upload_and_wait, with_server }
+import ./helpers {
+  add_archivist, admin, listed, rows_of, upload_and_wait, waiting_capture, with_server,
+}
 
 with main
 
@@ -41,7 +43,6 @@ test "pages are listed in the order of their headers, a few at a time or by maga
 // Postgres reuses the room that a deletion leaves, so rows needn't be stored as they were saved.
 test "pages and rows come in order, however they're stored" {
   backward: Sql = """
-    insert into capture (archivist_id, file_name, content) values (1, 'a', '');
     insert into page (archivist_id, capture_id, number, magazine) values (1, 1, 2, 3), (1, 1, 1, 8);
     insert into page_row (archivist_id, capture_id, page_number, number, text)
     values (1, 1, 2, 0, rpad('A', 40)), (1, 1, 1, 1, rpad('B', 40)), (1, 1, 1, 0, rpad('C', 40));
@@ -49,7 +50,7 @@ test "pages and rows come in order, however they're stored" {
     set decoded_at = now(), pages = 2, discarded_rows = 0, unreadable_packets = 0, trailing_bytes = 0;
     analyze page, page_row
     """
-  with_server(inserts: [backward], () => {
+  with_server(inserts: [waiting_capture(), backward], () => {
     expect listed(admin().get("/captures/1/pages"), "items", ["number", "magazine", "header"])
       == ["1 8 {padded("C")}", "2 3 {padded("A")}"]
     expect rows_of(admin(), 1, 1) == ["0 {padded("C")}", "1 {padded("B")}"]
@@ -59,9 +60,7 @@ test "pages and rows come in order, however they're stored" {
 }
 
 test "a capture that's still waiting has no pages to show" {
-  // It's the admin's, and has no job, so it stays waiting.
-  waiting: Sql = "insert into capture (archivist_id, file_name, content) values (1, 'a', '')"
-  with_server(inserts: [waiting], () => {
+  with_server(inserts: [waiting_capture()], () => {
     for path in ["/captures/1/pages", "/captures/1/pages/1", "/captures/1/pages.csv"] {
       expect admin().get(path).status() == 409 and admin().get(path).contains("not_decoded")
     }

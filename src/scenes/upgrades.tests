@@ -2,12 +2,13 @@
 import sql
 import server/db { Schema }
 import server/scenarios { wait }
-import ../broadcast { padded, with_ghost }
+import ../broadcast { padded, sent_twice, with_ghost }
 import ../database
 import ../main
 import ./helpers {
   add_archivist, admin, count_of, expect_edition, issue_token, make_edition, mended_from_both,
-  mended_rows_in, outcome, rows_of, run_sql, upload, wait_for_edition, with_key, with_server,
+  mended_rows_in, outcome, rows_of, run_sql, upload, wait_for_edition, waiting_capture, with_key,
+  with_server,
 }
 
 with main
@@ -44,11 +45,8 @@ test "a key that was used before files were recorded calls no file done" {
 }
 
 test "a capture that was decoded before there were editions can have one" {
-  // Its packets are P100, R~in, P100 and ~ain, where ~ is the byte ff.
-  saved: Sql = """
-    insert into capture (archivist_id, file_name, content) values (1, 'a', decode(
-      '0180d031b0b0' || repeat('20', 36) || '010152ffe96e' || repeat('20', 36) ||
-      '0180d031b0b0' || repeat('20', 36) || '0101ff61e96e' || repeat('20', 36), 'hex'));
+  capture = waiting_capture([(1, 0, "P100"), (1, 1, "R~in"), (1, 0, "P100"), (1, 1, "~ain")])
+  decoded: Sql = """
     insert into page (archivist_id, capture_id, number, magazine) values (1, 1, 1, 1), (1, 1, 2, 1);
     insert into page_row (archivist_id, capture_id, page_number, number, text)
     values (1, 1, 1, 0, rpad('P100', 40)), (1, 1, 1, 1, rpad('R in', 40)),
@@ -56,7 +54,7 @@ test "a capture that was decoded before there were editions can have one" {
     update capture
     set decoded_at = now(), pages = 2, discarded_rows = 0, unreadable_packets = 0, trailing_bytes = 0
     """
-  with_server(database.Migrations.steps[..17], inserts: [saved], () => {
+  with_server(database.Migrations.steps[..17], inserts: [capture, decoded], () => {
     expect make_edition(admin(), 1) == [1, 4, 1, 0]
     expect mended_rows_in(admin().get("/captures/1/edition/pages/1"))
       == ["0 {padded("P100")} 2 2 0", "1 {padded("Rain")} 2 2 0"]
@@ -65,13 +63,9 @@ test "a capture that was decoded before there were editions can have one" {
 
 // ## Before there was a `min_showings`
 
-// The capture `with_ghost` and its edition, as the build before `min_showings` saved them. Nothing
-// here reads the capture's own pages, so they're left out.
+// The edition of `with_ghost`, as the build before `min_showings` saved it. Nothing here reads the
+// capture's own pages, so they're left out.
 const older_edition: Sql = """
-  insert into capture (archivist_id, file_name, content) values (1, 'a', decode(replace(
-    '0180d031b0b0 0101cee5f773 0180d03131b0 010152ffe96e 0180d031b0b3 0101cee5f773 0180d03131b0 '
-      || '0101ff61e96e 0180d031b0b0 0101cee5ff73 0180d031ffb0 01015261e96e 0180d03131b0 01015261e9ff ',
-    ' ', repeat('20', 36)), 'hex'));
   insert into edition values (1, 1, 1, 4, 3, 1);
   insert into edition_page
   values (1, 1, 1, 1, 'P100', array[1, 5]), (1, 1, 2, 1, 'P103', array[3]),
@@ -83,11 +77,15 @@ const older_edition: Sql = """
   """
 
 test "an edition that was ready before there was a min_showings has 1, and is as it was" {
-  with_server(database.Migrations.steps[..18], inserts: [older_edition], () => {
-    expect admin().get("/captures/1/edition").body
-      == `{"from":1,"to":4,"min_showings":1,"status":"ready","pages":3,"unlabeled":1}`
-    expect_edition(admin(), with_ghost, 1, 4, 1)
-  })
+  with_server(
+    database.Migrations.steps[..18],
+    inserts: [waiting_capture(with_ghost), older_edition],
+    () => {
+      expect admin().get("/captures/1/edition").body
+        == `{"from":1,"to":4,"min_showings":1,"status":"ready","pages":3,"unlabeled":1}`
+      expect_edition(admin(), with_ghost, 1, 4, 1)
+    },
+  )
 }
 
 test "an edition that was waiting before there was a min_showings is made with 1" {
@@ -97,18 +95,17 @@ test "an edition that was waiting before there was a min_showings is made with 1
     values ('editions/members', '4e2e3152-f4a1-4861-964c-11cf3e90e64a', '1',
       '\{"capture_id":1,"places":\{"from":1,"to":3}}', 0, 0)
     """
-  with_server(database.Migrations.steps[..18], inserts: [older_edition, asked], () => {
-    expect_edition(admin(), with_ghost, 1, 3, 1)
-  })
+  with_server(
+    database.Migrations.steps[..18],
+    inserts: [waiting_capture(with_ghost), older_edition, asked],
+    () => { expect_edition(admin(), with_ghost, 1, 3, 1) },
+  )
 }
 
 // ## Before a replaced copy counted
 
-// The capture `sent_twice` and its edition, as a build that ignored replaced copies saved them.
+// The pages and the edition of `sent_twice`, as a build that ignored replaced copies saved them.
 const edition_of_last_copies: Sql = """
-  insert into capture (archivist_id, file_name, content) values (1, 'a', decode(replace(
-    '0180d031b0b0 0101cee5f773 0101ffffffff 010252ffe96e 0102ff61e96e 0183efec6420 01836efff720 ',
-    ' ', repeat('20', 36)), 'hex'));
   insert into page (archivist_id, capture_id, number, magazine) values (1, 1, 1, 1);
   insert into page_row (archivist_id, capture_id, page_number, number, text)
   values (1, 1, 1, 0, rpad('P100', 40)), (1, 1, 1, 1, rpad('', 40)),
@@ -123,7 +120,7 @@ const edition_of_last_copies: Sql = """
   """
 
 test "an edition that was ready before replaced copies counted stays until it's asked for again" {
-  with_server(inserts: [edition_of_last_copies], () => {
+  with_server(inserts: [waiting_capture(sent_twice), edition_of_last_copies], () => {
     wait(10s)
     expect mended_rows_in(admin().get("/captures/1/edition/pages/1"))[1] == "1 {padded("")} 1 1 4"
     _ = make_edition(admin(), 1)
@@ -138,7 +135,7 @@ test "an edition that was waiting before replaced copies counted is made with th
     values ('editions/members', '4e2e3152-f4a1-4861-964c-11cf3e90e64a', '1',
       '\{"capture_id":1,"places":\{"from":1,"to":4},"min_showings":1}', 0, 0)
     """
-  with_server(inserts: [edition_of_last_copies, asked], () => {
+  with_server(inserts: [waiting_capture(sent_twice), edition_of_last_copies, asked], () => {
     _ = wait_for_edition(admin(), 1)
     expect mended_rows_in(admin().get("/captures/1/edition/pages/1")) == mended_from_both
   })

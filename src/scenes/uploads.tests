@@ -31,11 +31,13 @@ test "an upload needs one file, with a name that can be saved" {
   })
 }
 
+// This leaves the admin room for one more capture.
+const all_but_one: Sql = """
+  insert into capture (archivist_id, file_name, content)
+  select 1, 'a', '' from generate_series(1, 999)
+  """
+
 test "uploads at once can't pass the quota, and a deletion makes room" {
-  all_but_one: Sql = """
-    insert into capture (archivist_id, file_name, content)
-    select 1, 'a', '' from generate_series(1, 999)
-    """
   with_server(inserts: [all_but_one], () => {
     expect tasks.map_index(3, _ => upload(admin(), "").status()).sorted() == [202, 409, 409]
     expect upload(add_archivist("ann"), "").status() == 202
@@ -109,10 +111,6 @@ test "a key tells the largest files apart by their last byte, even after a delet
 }
 
 test "an upload's key is judged after its form is read, and before the limits" {
-  all_but_one: Sql = """
-    insert into capture (archivist_id, file_name, content)
-    select 1, 'a', '' from generate_series(1, 999)
-    """
   with_server(inserts: [all_but_one], () => {
     expect upload(admin().with_header("idempotency-key", " "), "").text_at("code") == "odd_key"
 
