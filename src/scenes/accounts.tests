@@ -6,8 +6,8 @@ import server/test_db
 import ../broadcast { evening }
 import ../main
 import ./helpers {
-  KeyHeader, add_archivist, add_staff, admin, count_of, issue_token, listed, upload, while_holding,
-  with_key, with_server,
+  KeyHeader, add_archivist, add_staff, admin, count_of, issue_token, listed, post_account, upload,
+  while_holding, with_key, with_server,
 }
 
 with main
@@ -23,6 +23,21 @@ fn add_sam_and_his_accounts() -> (TestClient, TestClient, TestClient) {
   spare = issue_token(sam, add_staff(sam, "spare"))
   _ = add_staff(sam, "idle")
   (ann, sam, spare)
+}
+
+test "an account needs a known role, and a name of 1 to 100 characters that others may share" {
+  with_server(() => {
+    for name in ["", "é".repeat(101)] {
+      expect post_account(admin(), name, "archivist").status() == 400
+    }
+
+    expect post_account(admin(), "ann", "admin").status() == 400
+    for name in ["é".repeat(100), "ann", "ann"] {
+      expect post_account(admin(), name, "archivist").status() == 201
+    }
+
+    expect admin().post("/accounts/99/token", "").status() == 404
+  })
 }
 
 test "only staff hand out tokens, and a new token ends the last one" {

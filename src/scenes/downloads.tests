@@ -93,3 +93,20 @@ test "labels and mended rows get the marks that the usual download gives, and ar
     }
   })
 }
+
+test "only a usual download has a byte order mark and quotes, and every line ends in CR LF" {
+  with_server(() => {
+    (ann, text) = (ann_with([(1, 0, "P100")]), padded("P100"))
+    _ = make_edition(ann, 1)
+
+    own = "page,magazine,row,text\r\n"
+    expect ann.get("/captures/1/pages.csv").body == "\u{feff}{own}\"1\",\"1\",\"0\",\"{text}\"\r\n"
+    expect ann.get("/captures/1/pages.csv?exact=true").body == "{own}1,1,0,{text}\r\n"
+
+    mended = "page,magazine,label,row,text,copies,used,lost\r\n"
+    expect ann.get("/captures/1/edition/pages.csv").body
+      == "\u{feff}{mended}" + `"1","1","P100","0","` + text + `","1","1","0"` + "\r\n"
+    expect ann.get("/captures/1/edition/pages.csv?exact=true").body
+      == "{mended}1,1,P100,0,{text},1,1,0\r\n"
+  })
+}

@@ -131,6 +131,17 @@ test "an edition's pages are listed in order, a few at a time or by magazine" {
   })
 }
 
+test "a list goes on from the same page number if its edition is replaced" {
+  with_server(() => {
+    ann = ann_with([(1, 0, "P100"), (1, 0, "P101"), (1, 0, "P200"), (1, 0, "P300")])
+    _ = make_edition(ann, 1)
+    first = ann.get("/captures/1/edition/pages?limit=2")
+    _ = make_edition(ann, 1, to: 2)
+    expect ann.get("/captures/1/edition/pages?after={first.text_at("next")}").body
+      == `{"items":[{"number":3,"magazine":1,"label":"P3","showings":1}]}`
+  })
+}
+
 test "an edition's page has its mended rows and its sources" {
   with_server(() => {
     ann = ann_with(repeats)
@@ -233,7 +244,39 @@ test "showings are counted in each magazine, and a kept page's rows need only ha
   })
 }
 
+test "min_showings doesn't catch a label that's misread as another real page's" {
+  with_server(() => {
+    ann = ann_with([
+      (1, 0, "P103"),
+      (1, 1, "Rain"),
+      (1, 0, "P100"),
+      (1, 1, "News"),
+      (1, 0, "P100"),
+      (1, 1, "News"),
+      (1, 0, "P103"),
+      (1, 1, "News"),
+    ])
+    expect make_edition(ann, 1, min_showings: 2) == [1, 4, 2, 0]
+    page = ann.get("/captures/1/edition/pages/2")
+    expect page.text_at("label") == "P103" and page.json_at("sources") == "[1,4]"
+    expect mended_rows_in(page)[1] == "1 {padded("News")} 2 1 0"
+  })
+}
+
 // ## Which copies mend a row
+
+test "the vote goes a place at a time, so a row's commonest version needn't win" {
+  var script = List<(u8, u8, Text)>()
+  for text in ["AX", "AX", "AX", "BA", "BB", "BC", "BD"] {
+    script += [(1, 0, "P100"), (1, 1, text)]
+  }
+
+  with_server(() => {
+    ann = ann_with(script)
+    _ = make_edition(ann, 1)
+    expect mended_rows_in(ann.get("/captures/1/edition/pages/1"))[1] == "1 {padded("BD")} 7 1 0"
+  })
+}
 
 test "a copy that's replaced on the capture's own page still mends the edition's row" {
   with_server(() => {

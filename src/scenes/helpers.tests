@@ -32,12 +32,11 @@ fn with_token(name: Str, token: Str) -> TestClient {
 
 pub fn admin() -> TestClient { with_token("admin", admin_token) }
 
-// Returns its id.
-fn add_account(by: TestClient, name: Str, role: Str) -> Int {
-  by.post("/accounts", json.object().text("name", name).text("role", role).finish()).int_at("id")
+pub fn post_account(by: TestClient, name: Str, role: Str) -> Reply {
+  by.post("/accounts", json.object().text("name", name).text("role", role).finish())
 }
 
-pub fn add_staff(by: TestClient, name: Str) -> Int { add_account(by, name, "staff") }
+pub fn add_staff(by: TestClient, name: Str) -> Int { post_account(by, name, "staff").int_at("id") }
 
 // Returns a client who has the new token.
 pub fn issue_token(by: TestClient, id: Int, name: Str? = none) -> TestClient {
@@ -45,7 +44,7 @@ pub fn issue_token(by: TestClient, id: Int, name: Str? = none) -> TestClient {
 }
 
 pub fn add_archivist(name: Str) -> TestClient {
-  issue_token(admin(), add_account(admin(), name, "archivist"), name)
+  issue_token(admin(), post_account(admin(), name, "archivist").int_at("id"), name)
 }
 
 pub type KeyHeader = absent | monday | tuesday

@@ -61,6 +61,31 @@ test "the lists still take their own names or an empty query, and /healthz takes
   })
 }
 
+test "a list or a download refuses a name that's repeated" {
+  with_server(() => {
+    ann = ann_with([(1, 0, "P100")])
+    _ = make_edition(ann, 1)
+    for path in ["/captures/1", "/captures/1/edition"] {
+      expect ann.get("{path}/pages?magazine=1&magazine=1").status() == 400
+      expect ann.get("{path}/pages.csv?exact=true&exact=true").status() == 400
+    }
+  })
+}
+
+test "a query is judged after its route is found, and before the caller's role" {
+  with_server(() => {
+    ann = ann_with([(1, 0, "P100")])
+    _ = make_edition(ann, 1)
+    for client in [ann, anonymous()] {
+      expect client.get("/nowhere?x=1").status() == 404
+      expect client.delete("/captures/1/pages/1?x=1").status() == 405
+      expect client.delete("/captures/1/edition?x=1").status() == 405
+    }
+
+    expect ann.get("/accounts").status() == 403 and ann.get("/accounts?x=1").status() == 400
+  })
+}
+
 test "a request that's refused for its query saves nothing, uses no key and ends no token" {
   with_server(() => {
     ann = add_archivist("ann").with_header("idempotency-key", "k")

@@ -3,7 +3,7 @@ import multipart
 import random
 import sql
 import tasks
-import server/scenarios { TestClient, move_clock, wait }
+import server/scenarios { Reply, TestClient, move_clock, wait }
 import ../main
 import ./helpers {
   KeyHeader, add_archivist, admin, count_of, listed, outcome, post_form, saved_captures, send_form,
@@ -58,6 +58,27 @@ test "under a used key, only the same bytes with the same name are already done"
     expect outcome(upload(ann, "first", "tue.cap")) == "409 key_reused"
     expect outcome(upload(ann, "first", "mon.cap")) == "409 already_done"
     expect listed(ann.get("/captures"), "items", ["file_name", "size"]) == ["mon.cap 5"]
+  })
+}
+
+// `upload` takes only a name that's UTF-8, so this writes the form itself.
+fn upload_named(client: TestClient, file_name: [u8]) -> Reply {
+  form = concat([
+    "--edge\r\nContent-Disposition: form-data; name=\"capture\"; filename=\"",
+    file_name,
+    "\"\r\n\r\nfirst\r\n--edge--\r\n",
+  ])
+  client.with_header("content-type", "multipart/form-data; boundary=edge")
+    .call_with_bytes("POST", "/captures", form)
+}
+
+test "under a key, names that aren't UTF-8 are compared as they're saved" {
+  with_server(() => {
+    ann = with_key(add_archivist("ann"), :monday)
+    accepted = upload_named(ann, concat(["a", [0xff], ".cap"]))
+    expect accepted.status() == 202 and accepted.text_at("file_name") == "a\u{fffd}.cap"
+    expect outcome(upload_named(ann, concat(["a", [0xfe], ".cap"]))) == "409 already_done"
+    expect outcome(upload_named(ann, concat(["b", [0xff], ".cap"]))) == "409 key_reused"
   })
 }
 
