@@ -8,10 +8,13 @@ import time
 import uuid
 from contextlib import contextmanager
 
-from service import WITH_PARITY, body_of, call, running, upload, wait_until
+from plain_model import IS_SOUND
+from service import body_of, call, running, upload, wait_until
 
 DOWNLOAD_SECONDS = 10
 BROWSE_SECONDS = 1
+
+WITH_PARITY = bytes(byte if IS_SOUND[byte] else byte ^ 128 for byte in range(256))
 
 
 def psql(statements):

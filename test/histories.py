@@ -10,8 +10,9 @@ import sys
 from dataclasses import dataclass
 
 from archive import browse, capture_of, download, keep, new_archive
-from editions import check_edition, make_edition, plain_edition
-from service import add_archivist, body_of, call, decode
+from editions import check_edition, make_edition
+from plain_model import decode, plain_edition
+from service import add_archivist, body_of, call
 
 # Each is pages, and rows on a page. The large ones are enough to make quadratic work miss its limit.
 SMALL = [(0, 0), (1, 1), (20, 24)]

@@ -8,8 +8,10 @@ import random
 import time
 from concurrent.futures import ThreadPoolExecutor
 
-from service import ADMIN_TOKEN, MAX_BYTES, MAX_PACKETS, WITH_PARITY
-from service import add_archivist, body_of, call, decode, running, upload, wait_until
+from archive import WITH_PARITY
+from plain_model import decode
+from service import ADMIN_TOKEN, MAX_BYTES, MAX_PACKETS
+from service import add_archivist, body_of, call, running, upload, wait_until
 
 
 def filled(packet_at):

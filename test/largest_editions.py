@@ -2,9 +2,10 @@
 """Makes editions of the largest captures on the built server, and reads them back in time."""
 import random
 
-from archive import browse, keep, new_archive
-from editions import check_edition, make_edition, plain_edition
-from service import MAX_PACKETS, WITH_PARITY, add_archivist, body_of, call
+from archive import WITH_PARITY, browse, keep, new_archive
+from editions import check_edition, make_edition
+from plain_model import plain_edition
+from service import MAX_PACKETS, add_archivist, body_of, call
 
 
 def packet(magazine, row, text):

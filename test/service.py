@@ -1,5 +1,4 @@
-"""What the scripts share: the built server, a client for it, and a plain decoder that's written
-from README.md."""
+"""Runs the built server, and calls it."""
 import json
 import os
 import subprocess
@@ -12,9 +11,6 @@ ADMIN_TOKEN = "the-admin-token-for-this-script"
 MAX_BYTES = 10_000_000
 MAX_PACKETS = MAX_BYTES // 42
 
-IS_SOUND = [bin(byte).count("1") % 2 == 1 for byte in range(256)]
-WITH_PARITY = bytes(byte if IS_SOUND[byte] else byte ^ 128 for byte in range(256))
-SHOWN = bytes(byte % 128 if IS_SOUND[byte] and 32 <= byte % 128 < 127 else 32 for byte in range(256))
 http = urllib.request.build_opener(urllib.request.ProxyHandler({}))
 
 
@@ -72,34 +68,3 @@ def upload(token, content, key=None):
     head = b'--the-boundary\r\nContent-Disposition: form-data; name="capture"; filename="a.cap"'
     form = head + b"\r\n\r\n" + content + b"\r\n--the-boundary--\r\n"
     return call(token, "POST", "/captures", form, "multipart/form-data; boundary=the-boundary", key)
-
-
-def decode(content):
-    """Returns the capture's counts, and the lines of its spreadsheet."""
-    pages, open_pages, discarded, unreadable = [], {}, 0, 0
-    for start in range(0, len(content) - 41, 42):
-        magazine, row = content[start : start + 2]
-        if not (IS_SOUND[magazine] and IS_SOUND[row]):
-            unreadable += 1
-            continue
-        magazine, row = magazine % 128, row % 128
-        if row == 0:
-            open_pages[magazine] = {}
-            pages.append((magazine, open_pages[magazine]))
-        if magazine in open_pages:
-            open_pages[magazine][row] = content[start + 2 : start + 42].translate(SHOWN).decode()
-        else:
-            discarded += 1
-
-    counts = {
-        "pages": len(pages),
-        "discarded_rows": discarded,
-        "unreadable_packets": unreadable,
-        "trailing_bytes": len(content) % 42,
-    }
-    lines = [
-        [str(number), str(magazine), str(row), rows[row]]
-        for number, (magazine, rows) in enumerate(pages, 1)
-        for row in sorted(rows)
-    ]
-    return counts, lines

@@ -4,7 +4,8 @@
 The largest capture takes about 7 seconds to save on a quick database. A trigger stands in for one
 that's five times slower."""
 from archive import capture_of, download, keep, new_archive, send
-from service import add_archivist, decode
+from plain_model import decode
+from service import add_archivist
 
 SLOW_FIRST_CAPTURE = """
     create function dawdle() returns trigger language plpgsql

@@ -9,8 +9,9 @@ import shutil
 from pathlib import Path
 
 from archive import capture_of, download, keep
-from editions import ask, make_edition, plain_edition, sheet_of
-from service import MAX_PACKETS, add_archivist, body_of, call, decode, running, upload, wait_until
+from editions import ask, make_edition
+from plain_model import decode, plain_edition, sheet_of
+from service import MAX_PACKETS, add_archivist, body_of, call, running, upload, wait_until
 
 
 def main():
