@@ -9,7 +9,7 @@ import uuid
 from contextlib import contextmanager
 
 from plain_model import IS_SOUND
-from service import body_of, call, running, upload, wait_until
+from service import body_of, call, get_json, running, upload, wait_until
 
 DOWNLOAD_SECONDS = 10
 BROWSE_SECONDS = 1
@@ -46,10 +46,14 @@ def send(token, content):
     return f"/captures/{json.loads(body_of(upload(token, content), 202))['id']}"
 
 
+def is_decoded(token, capture):
+    return get_json(token, capture)["status"] == "decoded"
+
+
 def keep(token, content):
     """Returns the new capture's path, as soon as it says that it's decoded."""
     capture = send(token, content)
-    wait_until(lambda: json.loads(body_of(call(token, "GET", capture)))["status"] == "decoded")
+    wait_until(lambda: is_decoded(token, capture))
     return capture
 
 

@@ -5,8 +5,8 @@ import time
 from concurrent.futures import ThreadPoolExecutor
 
 from archive import capture_of, keep
-from editions import ask
-from service import add_archivist, body_of, call, running, wait_until
+from editions import ask, wait_for_edition
+from service import add_archivist, body_of, call, running
 
 
 def count_lines(download):
@@ -25,7 +25,7 @@ def keep_busy():
     def add(token):
         capture = keep(token, content)
         ask(token, capture, 1, 12)
-        wait_until(lambda: b'"ready"' in body_of(call(token, "GET", f"{capture}/edition")))
+        wait_for_edition(token, capture)
         return [(token, f"{capture}/{sheet}") for sheet in ["pages.csv", "edition/pages.csv"] * 3]
 
     with ThreadPoolExecutor(30) as pool:

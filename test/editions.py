@@ -4,7 +4,7 @@ import time
 
 from archive import browse, download
 from plain_model import sheet_of
-from service import body_of, call, wait_until
+from service import body_of, call, get_json, wait_until
 
 MAKE_SECONDS = 60
 
@@ -13,21 +13,20 @@ def ask(token, capture, first, last, **more):
     body_of(call(token, "POST", f"{capture}/edition", json.dumps({"from": first, "to": last, **more}).encode()), 202)
 
 
-def wait_for_edition(token, capture):
-    """The capture's own pages have to stay prompt meanwhile."""
-
-    def is_ready():
-        browse(token, f"{capture}/pages")
-        return browse(token, f"{capture}/edition")["status"] == "ready"
-
-    wait_until(is_ready)
+def wait_for_edition(token, capture, get=get_json):
+    wait_until(lambda: get(token, f"{capture}/edition")["status"] == "ready")
 
 
 def make_edition(token, capture, first, last, **more):
-    """Returns how many seconds it took."""
+    """Returns how many seconds it took. The capture's own pages have to stay prompt meanwhile."""
+
+    def get_promptly(token, path):
+        browse(token, f"{capture}/pages")
+        return browse(token, path)
+
     began = time.monotonic()
     ask(token, capture, first, last, **more)
-    wait_for_edition(token, capture)
+    wait_for_edition(token, capture, get_promptly)
     took = time.monotonic() - began
     assert took < MAKE_SECONDS, f"the edition took {took:.1f} s"
     return took

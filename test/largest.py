@@ -1,17 +1,15 @@
 #!/usr/bin/env python3
 """Sends the largest captures through each route of the built server, and compares the pages with
 those of a plain decoder that's written from README.md."""
-import csv
-import io
 import json
 import random
 import time
 from concurrent.futures import ThreadPoolExecutor
 
-from archive import WITH_PARITY
+from archive import WITH_PARITY, download, is_decoded, keep, send
 from plain_model import decode
 from service import ADMIN_TOKEN, MAX_BYTES, MAX_PACKETS
-from service import add_archivist, body_of, call, running, upload, wait_until
+from service import add_archivist, body_of, call, get_json, running, upload, wait_until
 
 
 def filled(packet_at):
@@ -21,26 +19,21 @@ def filled(packet_at):
 
 def check(name, content):
     token, began = add_archivist(name), time.monotonic()
-
-    def get(path):
-        return body_of(call(token, "GET", path))
-
-    capture = f"/captures/{json.loads(body_of(upload(token, content), 202))['id']}"
-    wait_until(lambda: json.loads(get(capture))["status"] == "decoded")
+    capture = keep(token, content)
     print(f"{name}: decoded after {time.monotonic() - began:.1f} s", flush=True)
 
     counts, lines = decode(content)
-    [summary] = json.loads(get("/captures"))["items"]
+    [summary] = get_json(token, "/captures")["items"]
     assert {count: summary[count] for count in counts} == counts, (summary, counts)
-    assert len(json.loads(get(f"{capture}/pages?limit=100"))["items"]) == 100
+    assert len(get_json(token, f"{capture}/pages?limit=100")["items"]) == 100
 
-    last = json.loads(get(f"{capture}/pages/{counts['pages']}"))
+    last = get_json(token, f"{capture}/pages/{counts['pages']}")
     shown = [[str(last["number"]), str(last["magazine"]), str(r["number"]), r["text"]] for r in last["rows"]]
     assert shown == [line for line in lines if line[0] == str(counts["pages"])]
 
-    exact = list(csv.reader(io.StringIO(get(f"{capture}/pages.csv?exact=true").decode())))
+    exact = download(token, f"{capture}/pages.csv?exact=true")
     assert exact[1:] == lines
-    usual = list(csv.reader(io.StringIO(get(f"{capture}/pages.csv").decode("utf-8-sig"))))
+    usual = download(token, f"{capture}/pages.csv")
     assert len(usual) == len(exact) and not any(line[3].startswith("=") for line in usual)
 
     body_of(call(token, "DELETE", capture), 204)
@@ -51,17 +44,14 @@ def check_while_uploading(content):
     """Small uploads mustn't hold up a large capture, and a deletion may come while it's saved."""
     token = add_archivist("busy")
 
-    def add(content):
-        return f"/captures/{json.loads(body_of(upload(token, content), 202))['id']}"
-
     def is_decoded_after_upload():
-        body_of(call(token, "DELETE", add(content[:84])), 204)
-        return json.loads(body_of(call(token, "GET", large)))["status"] == "decoded"
+        body_of(call(token, "DELETE", send(token, content[:84])), 204)
+        return is_decoded(token, large)
 
-    large = add(content)
+    large = send(token, content)
     wait_until(is_decoded_after_upload)
 
-    unwanted = add(content)
+    unwanted = send(token, content)
     time.sleep(1)
     body_of(call(token, "DELETE", unwanted), 204)
     body_of(call(token, "GET", f"{unwanted}/pages"), 404)
@@ -76,7 +66,7 @@ def check_key(content):
     codes = [json.loads(body).get("code", status) for status, body in replies]
     by_file = [set(codes[0::2]), set(codes[1::2])]
     assert sorted(by_file, key=len) == [{"key_reused"}, {202, "already_done"}], codes
-    assert len(json.loads(body_of(call(token, "GET", "/captures")))["items"]) == 1
+    assert len(get_json(token, "/captures")["items"]) == 1
 
 
 def main():

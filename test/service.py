@@ -31,6 +31,10 @@ def body_of(reply, status=200):
     return reply[1]
 
 
+def get_json(token, path):
+    return json.loads(body_of(call(token, "GET", path)))
+
+
 def wait_until(is_done):
     deadline = time.monotonic() + 240
     while not is_done():

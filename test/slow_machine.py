@@ -3,15 +3,14 @@
 read, on a machine that's several times slower than this one.
 
 valgrind stands in for that machine. With no tool, all that it does is slow the server down."""
-import json
 import os
 import shutil
 from pathlib import Path
 
 from archive import capture_of, download, keep
-from editions import ask, make_edition
+from editions import ask, make_edition, wait_for_edition
 from plain_model import decode, plain_edition, sheet_of
-from service import MAX_PACKETS, add_archivist, body_of, call, running, upload, wait_until
+from service import MAX_PACKETS, add_archivist, body_of, get_json, running, upload
 
 
 def main():
@@ -31,9 +30,9 @@ def main():
         assert b"already_done" in body_of(upload(ann, bytes(len(content)), key="big"), 409)
 
         ask(ann, capture, 1, 12)
-        wait_until(lambda: json.loads(body_of(call(ann, "GET", f"{capture}/edition")))["status"] == "ready")
+        wait_for_edition(ann, capture)
         assert download(ann, f"{capture}/edition/pages.csv")[1:] == sheet_of(plain_edition(content, 1, 12)[1])
-        page = json.loads(body_of(call(ann, "GET", f"{one_page}/edition/pages/1")))
+        page = get_json(ann, f"{one_page}/edition/pages/1")
         assert page["sources"] == list(range(1, MAX_PACKETS + 1))
 
 
