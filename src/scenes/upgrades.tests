@@ -7,8 +7,8 @@ import ../database
 import ../main
 import ./helpers {
   add_archivist, admin, count_of, expect_edition, issue_token, make_edition, mended_from_both,
-  mended_rows_in, outcome, rows_of, run_sql, upload, wait_for_edition, waiting_capture, with_key,
-  with_server,
+  mended_rows_in, outcome, rows_of, run_sql, upload, wait_for_decoding, wait_for_edition,
+  waiting_capture, with_key, with_server,
 }
 
 with main
@@ -41,6 +41,22 @@ test "a key that was used before files were recorded calls no file done" {
     run_sql("delete from upload_key")
 
     expect ["first", "other"].all(content => outcome(upload(ann, content)) == "409 key_reused")
+  })
+}
+
+// Adds a job of the admin's, as earlier builds saved it.
+fn saved_job(queue: Str, body: Str) -> Sql {
+  """
+    insert into st_call (queue, key, owner, body, added, next)
+    values ({queue} || '/members', '4e2e3152-f4a1-4861-964c-11cf3e90e64a', '1', {body}, 0, 0)
+    """
+}
+
+test "a capture that an earlier build left waiting is decoded" {
+  job = saved_job("decodings", `{"capture_id":1}`)
+  with_server(inserts: [waiting_capture([(1, 0, "P100")]), job], () => {
+    wait_for_decoding(admin(), 1)
+    expect rows_of(admin(), 1, 1) == ["0 {padded("P100")}"]
   })
 }
 
@@ -77,29 +93,24 @@ const older_edition: Sql = """
   """
 
 test "an edition that was ready before there was a min_showings has 1, and is as it was" {
-  with_server(
-    database.Migrations.steps[..18],
-    inserts: [waiting_capture(with_ghost), older_edition],
-    () => {
-      expect admin().get("/captures/1/edition").body
-        == `{"from":1,"to":4,"min_showings":1,"status":"ready","pages":3,"unlabeled":1}`
-      expect_edition(admin(), with_ghost, 1, 4, 1)
-    },
-  )
+  inserts = [waiting_capture(with_ghost), older_edition]
+  with_server(database.Migrations.steps[..18], inserts, () => {
+    expect admin().get("/captures/1/edition").body
+      == `{"from":1,"to":4,"min_showings":1,"status":"ready","pages":3,"unlabeled":1}`
+    expect_edition(admin(), with_ghost, 1, 4, 1)
+  })
 }
 
 test "an edition that was waiting before there was a min_showings is made with 1" {
-  asked: Sql = """
-    update edition set to_place = 3, pages = null, unlabeled = null;
-    insert into st_call (queue, key, owner, body, added, next)
-    values ('editions/members', '4e2e3152-f4a1-4861-964c-11cf3e90e64a', '1',
-      '\{"capture_id":1,"places":\{"from":1,"to":3}}', 0, 0)
-    """
-  with_server(
-    database.Migrations.steps[..18],
-    inserts: [waiting_capture(with_ghost), older_edition, asked],
-    () => { expect_edition(admin(), with_ghost, 1, 3, 1) },
-  )
+  inserts: [Sql] = [
+    waiting_capture(with_ghost),
+    older_edition,
+    "update edition set to_place = 3, pages = null, unlabeled = null",
+    saved_job("editions", `{"capture_id":1,"places":{"from":1,"to":3}}`),
+  ]
+  with_server(database.Migrations.steps[..18], inserts, () => {
+    expect_edition(admin(), with_ghost, 1, 3, 1)
+  })
 }
 
 // ## Before a replaced copy counted
@@ -129,13 +140,13 @@ test "an edition that was ready before replaced copies counted stays until it's 
 }
 
 test "an edition that was waiting before replaced copies counted is made with them" {
-  asked: Sql = """
-    update edition set pages = null, unlabeled = null;
-    insert into st_call (queue, key, owner, body, added, next)
-    values ('editions/members', '4e2e3152-f4a1-4861-964c-11cf3e90e64a', '1',
-      '\{"capture_id":1,"places":\{"from":1,"to":4},"min_showings":1}', 0, 0)
-    """
-  with_server(inserts: [waiting_capture(sent_twice), edition_of_last_copies, asked], () => {
+  inserts: [Sql] = [
+    waiting_capture(sent_twice),
+    edition_of_last_copies,
+    "update edition set pages = null, unlabeled = null",
+    saved_job("editions", `{"capture_id":1,"places":{"from":1,"to":4},"min_showings":1}`),
+  ]
+  with_server(inserts: inserts, () => {
     _ = wait_for_edition(admin(), 1)
     expect mended_rows_in(admin().get("/captures/1/edition/pages/1")) == mended_from_both
   })
