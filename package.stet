@@ -13,7 +13,7 @@ limits src/main.stet
   nobody may use tables.Shared.rows, other opt-outs
 
   // The database checks a capture's pages when it's marked as decoded, so nothing else writes them.
-  only src/decoding may use src/access.pages_to_save, src/access.page_rows_to_save
+  only src/capture_job may use src/access.pages_to_save, src/access.page_rows_to_save
 
   // An edition is saved whole, in one transaction, so nothing else writes its pages.
   only src/edition_job may use src/access.edition_pages_to_save, src/access.edition_rows_to_save

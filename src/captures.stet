@@ -10,7 +10,7 @@ import server/row
 import server/row_ids { Id }
 import server/verbs { Verbs }
 import ./access { Bearer, Captures }
-import ./decoding
+import ./capture_job
 import ./upload_keys { UploadKey }
 
 const max_captures = 1_000  // for each archivist
@@ -132,7 +132,7 @@ fn save(caller: SignedIn<Bearer>, edit tx: Tx, file: UploadedFile) -> Accepted<C
     insert into {access.captures(caller.owner())} (file_name, content)
     values ({file_name}, {file.content}) returning id
     """))
-  decoding.schedule(edit tx, caller.owner(), id.value)
+  capture_job.schedule(edit tx, caller.owner(), id.value)
   Accepted(show(caller, edit tx, id))
 }
 

@@ -8,13 +8,13 @@ import server/row_ids { Id }
 import server/sheets
 import server/verbs { Verbs }
 import ./access { Bearer, Captures }
-import ./downloads { Wanted }
+import ./capture_downloads { Wanted }
 import ./editions
 import ./mending { Mended }
 import ./packets { Magazine, RowNumber }
 
 pub fn add_routes(edit router: http.Router<Bearer>) {
-  router.with(downloads.options, group => {
+  router.with(capture_downloads.options, group => {
     group.query("GET /captures/:id/edition/pages.csv", download)
   })
 }
@@ -79,7 +79,7 @@ fn sheet_of(lines: [Line], pages: [Labeled], is_exact: Bool) -> csv.Writer {
       "{used}",
       "{lost}",
     ])
-    downloads.let_others_run(at)
+    capture_downloads.let_others_run(at)
   }
 
   sheet

@@ -11,8 +11,8 @@ import server/db { Tx }
 import server/jobs
 import server/jobs_sql
 import ./access { EditionPages, EditionRows, Editions }
+import ./capture_job
 import ./collation { MinShowings, Places }
-import ./decoding
 import ./edition_records { PageRecord, Records, RowRecord }
 
 // The default is for a job that was saved before there was a `min_showings`.
@@ -64,7 +64,7 @@ fn is_wanted(archivist: Owner, job: ToMake) -> Bool {
 fn make_and_save(archivist: Owner, job: jobs.Job<ToMake>) {
   // What's saved is what was made from this job's capture, with its places and `min_showings`.
   claim before save(_, _, given, records) {
-    given == job.value and any decoding.content_of(_, capture_id) returned some(bytes) {
+    given == job.value and any capture_job.content_of(_, capture_id) returned some(bytes) {
       capture_id == given.capture_id
         and records == edition_records.of(
           capture_id,
@@ -76,14 +76,14 @@ fn make_and_save(archivist: Owner, job: jobs.Job<ToMake>) {
   // The job ends only once that has been committed, unless it isn't wanted.
   claim if succeeds {
     is_wanted returned false
-      or decoding.content_of returned none
+      or capture_job.content_of returned none
       or (save returned _ and db.transaction returned _)
   }
 
   claim never uses db.Db.write except [save, db.transaction]
 
   if not is_wanted(archivist, job.value) { return }
-  content = decoding.content_of(archivist, job.value.capture_id) else return
+  content = capture_job.content_of(archivist, job.value.capture_id) else return
 
   // The core's requests shouldn't have to wait for this.
   made = cores.compute(() => Frozen.of(make(job.value, content)))

@@ -13,15 +13,15 @@ import server/http
 import server/owned
 import ./access { Bearer, Role }
 import ./accounts
+import ./capture_downloads
+import ./capture_job
+import ./capture_pages
 import ./captures
 import ./database
-import ./decoding
-import ./downloads
 import ./edition_downloads
 import ./edition_job
 import ./edition_pages
 import ./editions
-import ./pages
 import ./turns
 
 // These cover every route and job, including those that are added later.
@@ -52,12 +52,12 @@ claim before access.edition_rows(_, capture_id) inside db.snapshot {
 fn add_routes(edit router: http.Router<Bearer>) {
   accounts.add_routes(edit router)
   captures.add_routes(edit router)
-  pages.add_routes(edit router)
-  downloads.add_routes(edit router)
+  capture_pages.add_routes(edit router)
+  capture_downloads.add_routes(edit router)
   editions.add_routes(edit router)
   edition_pages.add_routes(edit router)
   edition_downloads.add_routes(edit router)
-  router.background(decoding.run)
+  router.background(capture_job.run)
   router.background(edition_job.run)
   router.health("/healthz", database.is_reachable)
 }

@@ -10,9 +10,9 @@ import server/row_ids { Id }
 import server/sheets
 import server/verbs { Verbs }
 import ./access { Bearer, Captures }
+import ./capture_records
 import ./captures
 import ./packets { Magazine, RowNumber, RowText }
-import ./records
 
 // The largest capture's rows are read in one stretch of about 100 ms, which on a slow or busy
 // machine passes the usual limit of 250 ms.
@@ -44,7 +44,7 @@ fn lines_of(archivist: Owner, edit tx: Tx, capture_id: Int) -> List<Line> {
 // If the database gives back what the job saved, then matching by position is sound: each line has
 // the magazine, the row number and the text of one packet in the upload.
 pub proof fn each_line_was_broadcast(capture_id: Int, content: [u8]) {
-  spec saved = records.decode(capture_id, content)
+  spec saved = capture_records.decode(capture_id, content)
   spec magazines = saved.pages.map(page => page.magazine)
   claim every row in saved.rows {
     1 <= row.page_number <= magazines.size and any packet in packets.read(content).packets {

@@ -8,7 +8,7 @@ import server/db { Tx }
 import server/jobs
 import server/jobs_sql
 import ./access { PageRows, Pages }
-import ./records { Counts, PageRecord, Records, RowRecord }
+import ./capture_records { Counts, PageRecord, Records, RowRecord }
 
 data ToDecode { capture_id: Int }
 ToDecode is Json { is_saved = true }
@@ -63,14 +63,14 @@ fn decode(archivist: Owner, job: jobs.Job<ToDecode>) -> Records? {
   claim if succeeds {
     match result {
       some(decoded) => any content_of(_, capture_id) returned some(content) {
-        decoded == records.decode(capture_id, content)
+        decoded == capture_records.decode(capture_id, content)
       }
       none => content_of returned none
     }
   }
 
   capture_id = job.value.capture_id
-  records.decode(capture_id, try content_of(archivist, capture_id))
+  capture_records.decode(capture_id, try content_of(archivist, capture_id))
 }
 
 // Returns false if the capture has been deleted, or an earlier try saved it and was then cut short.
