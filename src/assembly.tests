@@ -4,14 +4,14 @@ fn sent(magazine: Magazine, row: RowNumber, text: Str) -> Packet {
   Packet { magazine, row, text: padded(text), is_readable: [true; 40] }
 }
 
-// Each page as a line, such as "1: 0=NEWS 1=rain,sun", where row 1 has two copies.
+// Each showing as a line, such as "1: 0=NEWS 1=rain,sun", where row 1 has two copies.
 fn outline(assembly: Assembly) -> List<Text> {
-  assembly.pages.map(page => {
-    rows = page.rows.keys().sorted().map(number => {
-      "{number}={page.rows[number].map(packet => packet.text.trim()).join(",")}"
+  assembly.showings.map(showing => {
+    rows = showing.rows.keys().sorted().map(number => {
+      "{number}={showing.rows[number].map(packet => packet.text.trim()).join(",")}"
     })
 
-    "{page.magazine}: {rows.join(" ")}"
+    "{showing.magazine}: {rows.join(" ")}"
   })
 }
 
@@ -44,7 +44,7 @@ test "every copy of a row is kept, in order, even if it's blank" {
   expect outline(assembly) == ["1: 0=NEWS 1=old, 2=old,new"] and assembly.discarded_rows == 0
 }
 
-expect assemble([]) == Assembly { pages: [], discarded_rows: 0 }
+expect assemble([]) == Assembly { showings: [], discarded_rows: 0 }
 
 // With so few magazines and rows, generated packets often share them.
 type Few = Int where 0 <= it <= 2
@@ -53,20 +53,20 @@ test "it agrees with reading ahead from each header" (addresses: List<(Few, Few)
   var stream = List<Packet>()
   for at, (magazine, row) in addresses { stream.push(sent(magazine, row, "{at}")) }
 
-  var pages = List<Page>(), rows_placed = 0
+  var showings = List<Showing>(), rows_placed = 0
   for header_at, header in stream {
     if header.row != 0 { continue }
-    var page = Page { header_at, magazine: header.magazine, rows: Map() }
-    page.rows[0] = [header]
+    var showing = Showing { header_at, magazine: header.magazine, rows: Map() }
+    showing.rows[0] = [header]
     for packet in stream[header_at + 1..].filter(packet => packet.magazine == header.magazine) {
       if packet.row == 0 { break }
-      page.rows[packet.row] = (page.rows.get(packet.row) else []) + [packet]
+      showing.rows[packet.row] = (showing.rows.get(packet.row) else []) + [packet]
       rows_placed += 1
     }
 
-    pages.push(page)
+    showings.push(showing)
   }
 
-  discarded_rows = stream.size - pages.size - rows_placed
-  expect assemble(stream) == Assembly { pages, discarded_rows }
+  discarded_rows = stream.size - showings.size - rows_placed
+  expect assemble(stream) == Assembly { showings, discarded_rows }
 }

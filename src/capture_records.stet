@@ -1,7 +1,7 @@
 // Turns a capture's bytes into the records that are saved for it. This is the whole of decoding, so
 // its claims go from what was uploaded to what the database is sent.
 import sql { Row }
-import ./assembly { Page, belongs_on, comes_before_any_header, is_last_copy }
+import ./assembly { Showing, belongs_on, comes_before_any_header, is_last_copy }
 import ./packets { Magazine, Packet, RowNumber, RowText }
 
 pub data PageRecord is Row { capture_id: Int, number: Int, magazine: Magazine }
@@ -76,31 +76,31 @@ pub fn decode(capture_id: Int, content: [u8]) -> Records {
 
   reading = packets.read(content)
   assembled = assembly.assemble(reading.packets)
-  prove every index, page in assembled.pages { page.header_at == headers[index] }
+  prove every index, showing in assembled.showings { showing.header_at == headers[index] }
   prove every page_number in 1..headers.size + 1 {
     every at in 0..stream.size {
       if ends_up_on(stream, at, page_number) {
-        page = assembled.pages[page_number - 1]
-        page.rows.has(stream[at].row) and page.copies(stream[at].row).last() == stream[at]
+        showing = assembled.showings[page_number - 1]
+        showing.rows.has(stream[at].row) and showing.copies(stream[at].row).last() == stream[at]
       }
     }
   }
 
   Records {
     counts: Counts {
-      pages: assembled.pages.size,
+      pages: assembled.showings.size,
       discarded_rows: assembled.discarded_rows,
       unreadable_packets: reading.unreadable_packets,
       trailing_bytes: reading.trailing_bytes,
     },
-    pages: page_records(capture_id, assembled.pages),
-    rows: row_records(capture_id, assembled.pages),
+    pages: page_records(capture_id, assembled.showings),
+    rows: row_records(capture_id, assembled.showings),
   }
 }
 
-fn page_records(capture_id: Int, pages: [Page]) -> List<PageRecord> {
-  List.filled_by(pages.size, index => {
-    PageRecord { capture_id, number: index + 1, magazine: pages[index].magazine }
+fn page_records(capture_id: Int, showings: [Showing]) -> List<PageRecord> {
+  List.filled_by(showings.size, index => {
+    PageRecord { capture_id, number: index + 1, magazine: showings[index].magazine }
   })
 }
 
@@ -113,9 +113,9 @@ spec fn has_distinct_keys(rows: [RowRecord]) -> Bool {
   }
 }
 
-spec fn is_on(row: RowRecord, pages: [Page]) -> Bool {
-  1 <= row.page_number <= pages.size
-    and pages[row.page_number - 1].copies(row.number).last() is some(packet)
+spec fn is_on(row: RowRecord, showings: [Showing]) -> Bool {
+  1 <= row.page_number <= showings.size
+    and showings[row.page_number - 1].copies(row.number).last() is some(packet)
     and packet.text == row.text
 }
 
@@ -123,30 +123,30 @@ spec fn has_row(rows: [RowRecord], page_number: Int, number: Int) -> Bool {
   any row in rows { row.page_number == page_number and row.number == number }
 }
 
-fn row_records(capture_id: Int, pages: [Page]) -> List<RowRecord> {
-  claim every row in result { row.capture_id == capture_id and is_on(row, pages) }
-  claim every index, page in pages {
-    every number, _ in page.rows { has_row(result, index + 1, number) }
+fn row_records(capture_id: Int, showings: [Showing]) -> List<RowRecord> {
+  claim every row in result { row.capture_id == capture_id and is_on(row, showings) }
+  claim every index, showing in showings {
+    every number, _ in showing.rows { has_row(result, index + 1, number) }
   }
 
   claim has_distinct_keys(result)
 
   var rows = List<RowRecord>()
-  for index, page in pages {
-    for number, copies in page.rows {
+  for index, showing in showings {
+    for number, copies in showing.rows {
       invariant every row in rows {
         row.capture_id == capture_id
-          and is_on(row, pages)
+          and is_on(row, showings)
           and (row.page_number <= index
             or (row.page_number == index + 1 and not _rest.has(row.number)))
       }
 
       invariant every done in 0..index {
-        every each, _ in pages[done].rows { has_row(rows, done + 1, each) }
+        every each, _ in showings[done].rows { has_row(rows, done + 1, each) }
       }
 
-      // `_rest` is the page's rows that are still to come. Each of the others has its record.
-      invariant every each, _ in page.rows { _rest.has(each) or has_row(rows, index + 1, each) }
+      // `_rest` is the showing's rows that are still to come. Each of the others has its record.
+      invariant every each, _ in showing.rows { _rest.has(each) or has_row(rows, index + 1, each) }
       invariant has_distinct_keys(rows)
 
       latest = copies[copies.size - 1]

@@ -1,10 +1,8 @@
 // Gathers a capture's showings into an edition, which has each real page once.
 import json { Json }
-import ./assembly { belongs_on, copies_on, has_every_copy, is_header_in }
+import ./assembly { Showing, belongs_on, copies_on, has_every_copy, is_header_in }
 import ./mending { Mended, is_mended_from }
 import ./packets { Magazine, Packet, RowNumber, header_row, row_width }
-
-type Showing = assembly.Page
 
 // The first and last places in a header that tell pages apart, counted from 1.
 pub type Place = Int where 1 <= it <= row_width
@@ -196,7 +194,7 @@ fn group(
 
 // This starts again from the capture's bytes, since its saved rows don't say which were unreadable.
 pub fn edition_of(content: [u8], places: Places, min_showings: MinShowings) -> Edition {
-  spec showings = assembly.assemble(packets.read(content).packets).pages
+  spec showings = assembly.assemble(packets.read(content).packets).showings
   claim every page in result.pages {
     are_sources(page.sources, showings, places, page.magazine, page.label.bytes)
       and are_rows_of(page.rows, showings, page.sources)
@@ -234,11 +232,11 @@ pub fn edition_of(content: [u8], places: Places, min_showings: MinShowings) -> E
     == showings.count(showing => not is_kept(showing, showings, places, min_showings))
 
   assembled = assembly.assemble(packets.read(content).packets)
-  (groups, unlabeled) = group(assembled.pages, places, min_showings)
+  (groups, unlabeled) = group(assembled.showings, places, min_showings)
   names = groups.keys().sorted()
   pages = names.map(((magazine, label)) => {
     sources = groups[(magazine, label)]
-    Page { magazine, label, sources, rows: mended_rows(assembled.pages, sources) }
+    Page { magazine, label, sources, rows: mended_rows(assembled.showings, sources) }
   })
 
   prove every name, _ in groups { names.has(name) }
@@ -259,7 +257,7 @@ pub proof fn kept_pages_are_unchanged(content: [u8], places: Places, min_showing
   spec whole = edition_of(content, places, 1).pages
   claim every page in kept { whole.has(page) }
 
-  showings = assembly.assemble(packets.read(content).packets).pages
+  showings = assembly.assemble(packets.read(content).packets).showings
   prove every page in kept { whole.has(page) } by {
     // The page that has its first showing in the whole edition is the same page.
     first = page.sources[0] - 1
@@ -307,7 +305,7 @@ pub proof fn every_copy_takes_part(content: [u8], places: Places, min_showings: 
   require edition_of(content, places, min_showings) returns _
 
   spec stream = packets.read(content).packets
-  spec showings = assembly.assemble(stream).pages
+  spec showings = assembly.assemble(stream).showings
   spec pages = edition_of(content, places, min_showings).pages
   claim every page in pages {
     every row in page.rows {

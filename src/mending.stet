@@ -7,65 +7,66 @@ import ./packets { Packet, RowText, row_width }
 pub data Mended { text: RowText, copies: Int, used: Int, lost: Int }
 pub Mended is Row
 
-type Place = Int where 0 <= it < row_width
+// A place in a row's text, counted from 0.
+type Offset = Int where 0 <= it < row_width
 
-// The packet's character at that place, or none if it's unreadable.
-spec fn read_at(packet: Packet, place: Int) -> u8? {
-  if 0 <= place < 40 and packet.is_readable[place] { packet.text.bytes[place] } else { none }
+// The packet's character at that offset, or none if it's unreadable.
+spec fn read_at(packet: Packet, offset: Int) -> u8? {
+  if 0 <= offset < 40 and packet.is_readable[offset] { packet.text.bytes[offset] } else { none }
 }
 
-spec fn votes_for(copies: [Packet], place: Int, character: u8) -> Int {
-  copies.count(packet => read_at(packet, place) == character)
+spec fn votes_for(copies: [Packet], offset: Int, character: u8) -> Int {
+  copies.count(packet => read_at(packet, offset) == character)
 }
 
 // Whether the copy at `at` has a commonest character, and is the latest that does.
-spec fn decides(copies: [Packet], place: Int, at: Int) -> Bool {
+spec fn decides(copies: [Packet], offset: Int, at: Int) -> Bool {
   0 <= at < copies.size
-    and read_at(copies[at], place) is some(own)
+    and read_at(copies[at], offset) is some(own)
     and every other in 0..copies.size {
-      if read_at(copies[other], place) is some(rival) {
-        votes_for(copies, place, rival) < votes_for(copies, place, own)
-          or (votes_for(copies, place, rival) == votes_for(copies, place, own) and other <= at)
+      if read_at(copies[other], offset) is some(rival) {
+        votes_for(copies, offset, rival) < votes_for(copies, offset, own)
+          or (votes_for(copies, offset, rival) == votes_for(copies, offset, own) and other <= at)
       }
     }
 }
 
-spec fn wins(copies: [Packet], place: Int, character: u8) -> Bool {
+spec fn wins(copies: [Packet], offset: Int, character: u8) -> Bool {
   any at in 0..copies.size {
-    decides(copies, place, at) and read_at(copies[at], place) == character
+    decides(copies, offset, at) and read_at(copies[at], offset) == character
   }
 }
 
-spec fn stays(packet: Packet, copies: [Packet], place: Int) -> Bool {
-  if read_at(packet, place) is some(character) { wins(copies, place, character) }
+spec fn stays(packet: Packet, copies: [Packet], offset: Int) -> Bool {
+  if read_at(packet, offset) is some(character) { wins(copies, offset, character) }
 }
 
-// The copies that remain after the first `places` places.
-spec fn remaining(copies: [Packet], places: Int) -> [Packet] {
-  if places <= 0 { return copies }
-  before = remaining(copies, places - 1)
-  before.filter(packet => stays(packet, before, places - 1))
+// The copies that remain after the first `end` places.
+spec fn remaining(copies: [Packet], end: Int) -> [Packet] {
+  if end <= 0 { return copies }
+  before = remaining(copies, end - 1)
+  before.filter(packet => stays(packet, before, end - 1))
 }
 
-spec fn agree(copies: [Packet], places: Int) -> Bool {
+spec fn agree(copies: [Packet], end: Int) -> Bool {
   every one in copies {
     every other in copies {
-      every place in 0..places {
-        if read_at(one, place) is some(a) and read_at(other, place) is some(b) { a == b }
+      every offset in 0..end {
+        if read_at(one, offset) is some(a) and read_at(other, offset) is some(b) { a == b }
       }
     }
   }
 }
 
-spec fn is_lost(copies: [Packet], place: Int) -> Bool {
-  every packet in copies { read_at(packet, place) is none }
+spec fn is_lost(copies: [Packet], offset: Int) -> Bool {
+  every packet in copies { read_at(packet, offset) is none }
 }
 
 // Whether the text has every readable character of these copies, and a space everywhere else.
 spec fn is_made_from(text: [u8], copies: [Packet]) -> Bool {
-  text.size == 40 and every place in 0..40 {
-    (if is_lost(copies, place) { text[place] == ' ' }) and every packet in copies {
-      if read_at(packet, place) is some(sent) { text[place] == sent }
+  text.size == 40 and every offset in 0..40 {
+    (if is_lost(copies, offset) { text[offset] == ' ' }) and every packet in copies {
+      if read_at(packet, offset) is some(sent) { text[offset] == sent }
     }
   }
 }
@@ -75,24 +76,24 @@ pub spec fn is_mended_from(row: Mended, copies: [Packet]) -> Bool {
   is_made_from(row.text.bytes, used)
     and row.copies == copies.size
     and row.used == used.size
-    and row.lost == range_list(0, 40).count(place => is_lost(used, place))
+    and row.lost == range_list(0, 40).count(offset => is_lost(used, offset))
 }
 
-// Returns the commonest readable character at that place, and of tied ones, the latest.
-fn winner_at(copies: [Packet], place: Place) -> u8? {
+// Returns the commonest readable character at that offset, and of tied ones, the latest.
+fn winner_at(copies: [Packet], offset: Offset) -> u8? {
   claim match result {
-    some(character) => wins(copies, place, character)
-    none => is_lost(copies, place)
+    some(character) => wins(copies, offset, character)
+    none => is_lost(copies, offset)
   }
 
   var votes = [0; 128], winner: u8? = none, most = 0
   spec var latest = 0
   for at, packet in copies {
-    invariant every each in 0..128 { votes[each] == votes_for(copies[..at], place, u8(each)) }
-    invariant if winner is none { most == 0 and is_lost(copies[..at], place) }
+    invariant every each in 0..128 { votes[each] == votes_for(copies[..at], offset, u8(each)) }
+    invariant if winner is none { most == 0 and is_lost(copies[..at], offset) }
     invariant if winner is some(best) {
       0 <= latest < at
-        and read_at(copies[latest], place) == best
+        and read_at(copies[latest], offset) == best
         and best < 128
         and votes[best] == most
     }
@@ -100,11 +101,11 @@ fn winner_at(copies: [Packet], place: Place) -> u8? {
     // No character is ahead of the winner, and none has drawn level since its latest copy.
     invariant every each in 0..128 { votes[each] <= most }
     invariant every later in latest + 1..at {
-      if read_at(copies[later], place) is some(rival) { rival < 128 and votes[rival] < most }
+      if read_at(copies[later], offset) is some(rival) { rival < 128 and votes[rival] < most }
     }
 
-    if not packet.is_readable[place] { continue }
-    character = packet.text.bytes[place]
+    if not packet.is_readable[offset] { continue }
+    character = packet.text.bytes[offset]
     votes[character] += 1
     if votes[character] >= most {
       winner = character
@@ -116,18 +117,18 @@ fn winner_at(copies: [Packet], place: Place) -> u8? {
   winner
 }
 
-fn drop_losers(edit copies: List<Packet>, place: Place) {
-  claim identical(copies, (old copies).filter(packet => stays(packet, old copies, place)))
+fn drop_losers(edit copies: List<Packet>, offset: Offset) {
+  claim identical(copies, (old copies).filter(packet => stays(packet, old copies, offset)))
   claim if (old copies).size > 0 { copies.size > 0 }
   claim every packet in copies { (old copies).has(packet) }
   claim every one in copies {
     every other in copies {
-      if read_at(one, place) is some(a) and read_at(other, place) is some(b) { a == b }
+      if read_at(one, offset) is some(a) and read_at(other, offset) is some(b) { a == b }
     }
   }
 
-  winner = winner_at(copies, place) else return
-  copies.retain(packet => not packet.is_readable[place] or packet.text.bytes[place] == winner)
+  winner = winner_at(copies, offset) else return
+  copies.retain(packet => not packet.is_readable[offset] or packet.text.bytes[offset] == winner)
 }
 
 fn one_version(take copies: List<Packet>) -> List<Packet> {
@@ -135,7 +136,7 @@ fn one_version(take copies: List<Packet>) -> List<Packet> {
   claim agree(result, 40) and every packet in result { (old copies).has(packet) }
   claim if (old copies).size > 0 { result.size > 0 }
 
-  for place in 0..row_width { drop_losers(edit copies, place) }
+  for offset in 0..row_width { drop_losers(edit copies, offset) }
 
   copies
 }
@@ -143,12 +144,12 @@ fn one_version(take copies: List<Packet>) -> List<Packet> {
 // Returns the text, and how many of its places are lost.
 fn merge(copies: [Packet]) -> (RowText, Int) {
   claim if agree(copies, 40) { is_made_from(result.0.bytes, copies) }
-  claim result.1 == range_list(0, 40).count(place => is_lost(copies, place))
+  claim result.1 == range_list(0, 40).count(offset => is_lost(copies, offset))
 
   var text = "", lost = 0
-  for place in 0..row_width {
-    invariant text.size == place
-    invariant every done in 0..place {
+  for offset in 0..row_width {
+    invariant text.size == offset
+    invariant every done in 0..offset {
       if is_lost(copies, done) {
         text.bytes[done] == ' '
       } else {
@@ -156,8 +157,8 @@ fn merge(copies: [Packet]) -> (RowText, Int) {
       }
     }
 
-    match copies.first_where(packet => packet.is_readable[place]) {
-      some(packet) => text.push(packet.text.bytes[place])
+    match copies.first_where(packet => packet.is_readable[offset]) {
+      some(packet) => text.push(packet.text.bytes[offset])
       none => {
         text.push(' ')
         lost += 1
