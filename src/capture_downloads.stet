@@ -1,8 +1,6 @@
 // Downloads a capture's pages as a spreadsheet, with a line for each row of text.
 import csv
-import error
 import sql { Row }
-import tasks
 import server/auth { Owner }
 import server/db { Tx }
 import server/http { SignedIn }
@@ -13,19 +11,13 @@ import ./access { Bearer, Captures }
 import ./capture_records
 import ./captures
 import ./packets { Magazine, RowNumber, RowText }
-
-// The largest capture's rows are read in one stretch of about 100 ms, which on a slow or busy
-// machine passes the usual limit of 250 ms.
-pub const options = http.Options { priority: :low, cpu: 10s }
+import ./page_routes { Wanted }
 
 pub fn add_routes(edit router: http.Router<Bearer>) {
-  router.with(options, group => group.query("GET /captures/:id/pages.csv", download))
+  router.with(page_routes.download_options, group => {
+    group.query("GET /captures/:id/pages.csv", download)
+  })
 }
-
-// A row such as "=====" would run as a formula in a spreadsheet, so it gets a ' in front. One may
-// also go inside a row, after a comma or a semicolon, where a spreadsheet that's set to another
-// separator would start a cell: "a;=b" becomes "a;'=b". The exact text has neither.
-pub data Wanted is http.Query { exact: Bool = false }
 
 data Line is Row { page: Int, row: RowNumber, text: RowText }
 
@@ -64,13 +56,6 @@ spec fn are_cells_of(cells: [Text], line: Line, magazines: [Magazine]) -> Bool {
     and cells[3] == line.text
 }
 
-// A large sheet would otherwise hold up the core's other requests.
-pub fn let_others_run(line_at: Int) {
-  if line_at % 1_000 == 0 and not tasks.yield_now() {
-    fail error.unavailable("the download was canceled")
-  }
-}
-
 fn sheet_of(lines: [Line], magazines: [Magazine], is_exact: Bool) -> csv.Writer {
   // After the heading, each line is written once, in order, and none is left out.
   claim before csv.Writer.write_row(_, cells) {
@@ -90,7 +75,7 @@ fn sheet_of(lines: [Line], magazines: [Magazine], is_exact: Bool) -> csv.Writer 
   sheet.write_row(["page", "magazine", "row", "text"])
   for at, line in lines {
     sheet.write_row(["{line.page}", "{magazines[line.page - 1]}", "{line.row}", line.text])
-    let_others_run(at)
+    page_routes.let_others_run(at)
   }
 
   sheet
@@ -103,17 +88,14 @@ fn download(
   wanted: Wanted,
 ) -> http.Response {
   // The sheet is made from all that was read of this capture.
-  claim before sheet_of(lines, _, _) {
-    any lines_of(_, _, capture_id) returned found { capture_id == id.value and found == lines }
+  claim before sheet_of(given_lines, given_magazines, is_exact) {
+    is_exact == wanted.exact
+      and last lines_of(capture_id: id.value) returned found_lines
+      and found_lines == given_lines
+      and last magazines_of(capture_id: id.value) returned found_magazines
+      and found_magazines == given_magazines
   }
 
-  claim before sheet_of(_, magazines, _) {
-    any magazines_of(_, _, capture_id) returned found {
-      capture_id == id.value and found == magazines
-    }
-  }
-
-  claim before sheet_of(_, _, is_exact) { is_exact == wanted.exact }
   claim before sheets.download(_, sheet) { last sheet_of returned made and identical(sheet, made) }
   claim if succeeds {
     last sheets.download returned sent and identical(result, sent)

@@ -10,6 +10,7 @@ import server/verbs { Verbs }
 import ./access { Bearer, Captures }
 import ./captures
 import ./packets { Magazine, RowText, header_row }
+import ./page_routes { Filter }
 
 pub fn add_routes(edit router: http.Router<Bearer>) {
   router.query("GET /captures/:id/pages", list)
@@ -18,7 +19,6 @@ pub fn add_routes(edit router: http.Router<Bearer>) {
 
 data ListedPage is Row { number: Int, magazine: Magazine }
 data Heading is Json { number: Int, magazine: Magazine, header: RowText }
-pub data Filter is http.Query { magazine: Magazine? = none }
 
 fn find_pages(
   caller: SignedIn<Bearer>,

@@ -8,13 +8,13 @@ import server/row_ids { Id }
 import server/sheets
 import server/verbs { Verbs }
 import ./access { Bearer, Captures }
-import ./capture_downloads { Wanted }
 import ./editions
 import ./mending { Mended }
 import ./packets { Magazine, RowNumber }
+import ./page_routes { Wanted }
 
 pub fn add_routes(edit router: http.Router<Bearer>) {
-  router.with(capture_downloads.options, group => {
+  router.with(page_routes.download_options, group => {
     group.query("GET /captures/:id/edition/pages.csv", download)
   })
 }
@@ -79,7 +79,7 @@ fn sheet_of(lines: [Line], pages: [Labeled], is_exact: Bool) -> csv.Writer {
       "{used}",
       "{lost}",
     ])
-    capture_downloads.let_others_run(at)
+    page_routes.let_others_run(at)
   }
 
   sheet

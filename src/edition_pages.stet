@@ -9,9 +9,9 @@ import server/owned
 import server/row_ids { Id }
 import server/verbs { Verbs }
 import ./access { Bearer, Captures }
-import ./capture_pages { Filter }
 import ./editions
 import ./packets { Magazine, RowText }
+import ./page_routes { Filter }
 
 pub fn add_routes(edit router: http.Router<Bearer>) {
   router.query("GET /captures/:id/edition/pages", list)
