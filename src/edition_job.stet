@@ -11,7 +11,7 @@ import server/db { Tx }
 import server/jobs
 import server/jobs_sql
 import ./access { EditionPages, EditionRows, Editions }
-import ./capture_job
+import ./background
 import ./collation { MinShowings, Places }
 import ./edition_records { PageRecord, Records, RowRecord }
 
@@ -37,15 +37,7 @@ pub fn schedule(
 }
 
 pub fn run() {
-  // As with decoding, a failure is never the capture's fault, and a try may be slow.
-  options = jobs.Options {
-    give_up: :not_ever,
-    try_timeout: 30m,
-    limits: tasks.Limits { cpu: :total(1m) },
-    max_concurrent: 2,
-    max_concurrent_per_owner: 1,
-  }
-
+  options = jobs.Options { ..background.options, limits: tasks.Limits { cpu: :total(1m) } }
   EditionJobs {}.run_calls(:exact, make_and_save, options)
 }
 
@@ -64,7 +56,7 @@ fn is_wanted(archivist: Owner, job: ToMake) -> Bool {
 fn make_and_save(archivist: Owner, job: jobs.Job<ToMake>) {
   // What's saved is what was made from this job's capture, with its places and `min_showings`.
   claim before save(_, _, given, records) {
-    given == job.value and any capture_job.content_of(_, capture_id) returned some(bytes) {
+    given == job.value and any background.content_of(_, capture_id) returned some(bytes) {
       capture_id == given.capture_id
         and records == edition_records.of(
           capture_id,
@@ -76,14 +68,14 @@ fn make_and_save(archivist: Owner, job: jobs.Job<ToMake>) {
   // The job ends only once that has been committed, unless it isn't wanted.
   claim if succeeds {
     is_wanted returned false
-      or capture_job.content_of returned none
+      or background.content_of returned none
       or (save returned _ and db.transaction returned _)
   }
 
   claim never uses db.Db.write except [save, db.transaction]
 
   if not is_wanted(archivist, job.value) { return }
-  content = capture_job.content_of(archivist, job.value.capture_id) else return
+  content = background.content_of(archivist, job.value.capture_id) else return
 
   // The core's requests shouldn't have to wait for this.
   made = cores.compute(() => Frozen.of(make(job.value, content)))
