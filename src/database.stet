@@ -1,14 +1,7 @@
-// The tables, and whether they can be reached.
-import tasks
+// The tables, as the migrations that make them.
 import server/db
 import server/idempotency_sql
 import server/jobs_sql
-
-// The pool keeps two connections for statements outside a transaction, so this doesn't wait behind
-// uploads, saves or downloads.
-pub fn is_reachable() -> Bool {
-  tasks.limit_waits(4s, () => db.one<Int>("select 1") == 1) catch _ { false }
-}
 
 pub type Migrations {}
 

@@ -22,7 +22,8 @@ import ./edition_downloads
 import ./edition_job
 import ./edition_pages
 import ./editions
-import ./turns
+import ./health
+import ./request_order
 
 // These cover every route and job, including those that are added later.
 
@@ -57,9 +58,9 @@ fn add_routes(edit router: http.Router<Bearer>) {
   editions.add_routes(edit router)
   edition_pages.add_routes(edit router)
   edition_downloads.add_routes(edit router)
+  health.add_routes(edit router)
   router.background(capture_job.run)
   router.background(edition_job.run)
-  router.health("/healthz", database.is_reachable)
 }
 
 // HOSTS lists the names that the server answers to, and DATABASE_URL names the database.
@@ -93,7 +94,7 @@ fn main() {
         request => access.sign_in(request, admin_token),
         http.json_errors,
         add_routes,
-        order: turns.TakeTurns {},
+        order: request_order.QueryFirst {},
       )
     }
   })

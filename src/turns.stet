@@ -5,7 +5,6 @@ import error
 import server/http
 import server/slots
 import ./access { Bearer }
-import ./queries
 
 // There are 14 connections for transactions, and an archivist's jobs may have two more of them.
 const max_for_each_route = 3
@@ -23,31 +22,21 @@ const quick_routes: [Str] = [
   "GET /captures/:id/edition",
 ]
 
-// Every request but a health check comes through here, so this is also where its query is checked.
-pub data TakeTurns {}
+// Runs the route, after waiting for a turn if it's one that takes turns.
+pub fn run_route(
+  edit arrived: http.Arrived<Bearer>,
+  steps: http.OrderSteps<Bearer>,
+  route: http.Match,
+  pattern: Str,
+) -> http.Response {
+  if not pattern.starts_with("/captures") { return arrived.run(steps, route) }
+  archivist = arrived.caller() else return arrived.run(steps, route)
 
-pub TakeTurns is http.Order<Bearer> {
-  fn answer(
-    self,
-    edit arrived: http.Arrived<Bearer>,
-    steps: http.OrderSteps<Bearer>,
-  ) -> http.Response {
-    claim before http.Arrived.run(_, _, _) { queries.check_names returned _ }
-
-    arrived.require_path()
-    route = arrived.require_route()
-    pattern = copy arrived.pattern(route)
-    queries.check_names(edit arrived, route.method, pattern)
-
-    if not pattern.starts_with("/captures") { return arrived.run(steps, route) }
-    archivist = arrived.caller() else return arrived.run(steps, route)
-
-    name = "{route.method} {pattern}"
-    in_turn(archivist.account_id, name, () => arrived.run(steps, route)) else {
-      // An upload's file arrives during its turn, so those ahead of it may only be on a slow link.
-      if name == upload { return arrived.run(steps, route) }
-      fail error.unavailable("the caller's other requests took too long", code: "busy")
-    }
+  name = "{route.method} {pattern}"
+  in_turn(archivist.account_id, name, () => arrived.run(steps, route)) else {
+    // An upload's file arrives during its turn, so those ahead of it may only be on a slow link.
+    if name == upload { return arrived.run(steps, route) }
+    fail error.unavailable("the caller's other requests took too long", code: "busy")
   }
 }
 
