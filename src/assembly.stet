@@ -13,6 +13,10 @@ pub spec fn is_header_in(packet: Packet, magazine: Int) -> Bool {
   packet.row == 0 and packet.magazine == magazine
 }
 
+pub spec fn header_positions(stream: [Packet]) -> [Int] {
+  range_list(0, stream.size).filter(at => stream[at].row == 0)
+}
+
 // Whether the packet at `at` is in the showing's magazine, and arrived while the showing was open.
 pub spec fn belongs_on(stream: [Packet], at: Int, header_at: Int) -> Bool {
   0 <= header_at <= at < stream.size
@@ -42,35 +46,7 @@ pub spec fn copies_on(stream: [Packet], header_at: Int, number: Int, end: Int) -
 
 pub spec fn Showing.copies(self, number: Int) -> [Packet] { @rows.get(number) else [] }
 
-// Whether the showing has the last copy of each row that belongs on it, of the first `end` packets.
-spec fn has_last_copies(showing: Showing, stream: [Packet], end: Int) -> Bool {
-  end <= stream.size and every at in 0..end {
-    if belongs_on(stream, at, showing.header_at)
-        and is_last_copy(stream, at, showing.header_at, end) {
-      showing.copies(stream[at].row).last() == stream[at]
-    }
-  }
-}
-
-pub spec fn is_last_copy(stream: [Packet], at: Int, header_at: Int, end: Int) -> Bool {
-  0 <= at < end <= stream.size and every later in at + 1..end {
-    not (belongs_on(stream, later, header_at) and stream[later].row == stream[at].row)
-  }
-}
-
-// Whether each of the showing's rows ends with the last copy that was sent for that showing with
-// that number, of the first `end` packets.
-spec fn has_only_own_rows(showing: Showing, stream: [Packet], end: Int) -> Bool {
-  every number, copies in showing.rows {
-    any at in 0..stream.size {
-      belongs_on(stream, at, showing.header_at)
-        and is_last_copy(stream, at, showing.header_at, end)
-        and stream[at].row == number
-        and copies.last() == stream[at]
-    }
-  }
-}
-
+// Whether it has just the packets that belong on it, row by row and in order, of the first `end`.
 pub spec fn has_every_copy(showing: Showing, stream: [Packet], end: Int) -> Bool {
   every number in 0..128 {
     identical(showing.copies(number), copies_on(stream, showing.header_at, number, end))
@@ -79,20 +55,19 @@ pub spec fn has_every_copy(showing: Showing, stream: [Packet], end: Int) -> Bool
 
 pub fn assemble(stream: [Packet]) -> Assembly {
   // Each header opens one showing, in its own magazine.
-  claim result.showings.map(showing => showing.header_at)
-    == range_list(0, stream.size).filter(at => stream[at].row == 0)
+  claim result.showings.map(showing => showing.header_at) == header_positions(stream)
   claim every showing in result.showings {
     showing.header_at < stream.size and is_header_in(stream[showing.header_at], showing.magazine)
   }
 
+  // No copy is lost, and no showing has one that was meant for another.
   claim every showing in result.showings { has_every_copy(showing, stream, stream.size) }
-  claim every showing in result.showings { has_last_copies(showing, stream, stream.size) }
+  claim every showing in result.showings {
+    showing.rows.has(0) and every _, copies in showing.rows { copies.size > 0 }
+  }
+
   claim result.discarded_rows
     == range_list(0, stream.size).count(at => comes_before_any_header(stream, at))
-
-  // No showing shows text that was meant for another.
-  claim every showing in result.showings { has_only_own_rows(showing, stream, stream.size) }
-  claim every showing in result.showings { showing.rows.has(0) }
 
   var showings = List<Showing>(), discarded_rows = 0
   var open_showings = Map<Magazine, Size>()  // as positions in `showings`
@@ -116,8 +91,6 @@ pub fn assemble(stream: [Packet]) -> Assembly {
     }
 
     invariant every showing in showings { has_every_copy(showing, stream, at) }
-    invariant every showing in showings { has_last_copies(showing, stream, at) }
-    invariant every showing in showings { has_only_own_rows(showing, stream, at) }
 
     if packet.row == header_row {
       open_showings[packet.magazine] = showings.size

@@ -1,7 +1,7 @@
 // Turns a capture's bytes into the records that are saved for it. This is the whole of decoding, so
 // its claims go from what was uploaded to what the database is sent.
 import sql { Row }
-import ./assembly { Showing, belongs_on, comes_before_any_header, is_last_copy }
+import ./assembly { Showing, belongs_on, comes_before_any_header, copies_on, header_positions }
 import ./packets { Magazine, Packet, RowNumber, RowText }
 
 pub data PageRecord is Row { capture_id: Int, number: Int, magazine: Magazine }
@@ -15,8 +15,10 @@ pub type Records {
   pub readonly rows: List<RowRecord>,
 }
 
-spec fn header_positions(stream: [Packet]) -> [Int] {
-  range_list(0, stream.size).filter(at => stream[at].row == 0)
+spec fn is_last_copy(stream: [Packet], at: Int, header_at: Int, end: Int) -> Bool {
+  0 <= at < end <= stream.size and every later in at + 1..end {
+    not (belongs_on(stream, later, header_at) and stream[later].row == stream[at].row)
+  }
 }
 
 // Whether the packet at `at` is the last copy of its row on the page with this number.
@@ -84,6 +86,20 @@ pub fn decode(capture_id: Int, content: [u8]) -> Records {
         showing.rows.has(stream[at].row) and showing.copies(stream[at].row).last() == stream[at]
       }
     }
+  } by {
+    copies_end_with_the_last(stream, headers[page_number - 1], stream[at].row, stream.size)
+  }
+
+  prove every index, showing in assembled.showings {
+    every number, copies in showing.rows {
+      any at in 0..stream.size {
+        ends_up_on(stream, at, index + 1)
+          and stream[at].row == number
+          and copies.last() == stream[at]
+      }
+    }
+  } by {
+    copies_end_with_the_last(stream, showing.header_at, number, stream.size)
   }
 
   Records {
@@ -96,6 +112,29 @@ pub fn decode(capture_id: Int, content: [u8]) -> Records {
     pages: page_records(capture_id, assembled.showings),
     rows: row_records(capture_id, assembled.showings),
   }
+}
+
+// A showing has every copy of a row, and its page keeps the one at the end of that list. That's the
+// copy that `is_last_copy` describes.
+proof fn copies_end_with_the_last(stream: [Packet], header_at: Int, number: Int, end: Int) {
+  require 0 <= end <= stream.size
+
+  spec copies = copies_on(stream, header_at, number, end)
+  claim every at in 0..end {
+    if belongs_on(stream, at, header_at)
+        and stream[at].row == number
+        and is_last_copy(stream, at, header_at, end) {
+      copies.last() == stream[at]
+    }
+  }
+
+  claim copies.size == 0 or any at in 0..end {
+    belongs_on(stream, at, header_at)
+      and stream[at].row == number
+      and is_last_copy(stream, at, header_at, end)
+  }
+
+  if end > 0 { copies_end_with_the_last(stream, header_at, number, end - 1) }
 }
 
 fn page_records(capture_id: Int, showings: [Showing]) -> List<PageRecord> {

@@ -316,7 +316,7 @@ pub proof fn every_copy_takes_part(content: [u8], places: Places, min_showings: 
     }
   }
 
-  headers = range_list(0, stream.size).filter(at => stream[at].row == 0)
+  headers = assembly.header_positions(stream)
   prove every at, showing in showings { showing.header_at == headers[at] }
   prove are_showings_of(showings, stream)
   prove every page in pages {
