@@ -19,15 +19,15 @@ pub data Page { magazine: Magazine, label: Text, sources: List<Int>, rows: List<
 
 pub data Edition { pages: List<Page>, unlabeled: Int }
 
-spec fn is_labeled(showing: Showing, places: Places) -> Bool {
-  showing.copies(0).last() is some(header)
-    and every place in places.from..places.to + 1 { header.is_readable[place - 1] }
+// Those places of its header, or none if any of them is unreadable.
+spec fn label_in(showing: Showing, places: Places) -> [u8]? {
+  header = try showing.copies(0).last()
+  is_readable = every place in places.from..places.to + 1 { header.is_readable[place - 1] }
+  if is_readable { header.text.bytes[places.from - 1..places.to] } else { none }
 }
 
 spec fn has_label(showing: Showing, places: Places, label: [u8]) -> Bool {
-  is_labeled(showing, places)
-    and showing.copies(0).last() is some(header)
-    and label == header.text.bytes[places.from - 1..places.to]
+  label_in(showing, places) is some(own) and own == label
 }
 
 spec fn times_shown(showings: [Showing], places: Places, magazine: Int, label: [u8]) -> Int {
@@ -36,19 +36,13 @@ spec fn times_shown(showings: [Showing], places: Places, magazine: Int, label: [
 
 // Whether its label is readable, and enough showings in its magazine have that label.
 spec fn is_kept(showing: Showing, showings: [Showing], places: Places, min_showings: Int) -> Bool {
-  is_labeled(showing, places)
-    and showing.copies(0).last() is some(header)
-    and min_showings <= times_shown(
-      showings,
-      places,
-      showing.magazine,
-      header.text.bytes[places.from - 1..places.to],
-    )
+  label_in(showing, places) is some(label)
+    and min_showings <= times_shown(showings, places, showing.magazine, label)
 }
 
 // Returns none if any byte of it is unreadable.
 fn label_of(showing: Showing, places: Places) -> Text? {
-  claim (result is not none) == is_labeled(showing, places)
+  claim (result is not none) == (label_in(showing, places) is not none)
   claim if result is some(label) { has_label(showing, places, label.bytes) }
 
   [header] = showing.rows[header_row] else panic("a second header opens another showing")
