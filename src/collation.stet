@@ -73,8 +73,16 @@ pub fn edition_of(content: [u8], places: Places, min_showings: MinShowings) -> E
     Page { magazine, label, sources, rows: mended_rows(assembled.showings, sources) }
   })
 
+  // The pages are in order because their names are, and each group has become a page.
+  prove every later, name in names {
+    every earlier in 0..later { names[earlier] < name }
+  }
+
   prove every name, _ in groups { names.has(name) }
-  prove every at, name in names { pages[at].sources == groups[name] }
+  prove every at, name in names {
+    pages[at].magazine == name.0 and pages[at].label == name.1 and pages[at].sources == groups[name]
+  }
+
   prove every _, sources in groups {
     any page in pages { page.sources == sources }
   }
