@@ -53,8 +53,8 @@ None.
 - Asking for an edition again makes it again, even with the same places and `min_showings`. The last
   one can't be read from then on.
 - A request that leaves out `min_showings` doesn't take the last request's. A null gets 400.
-- A ready edition isn't made again when the rules of mending change, and no reply says which rules it
-  was made by.
+- A ready edition may have been mended by an older build's rules, and no reply says so. One that's still
+  waiting is made by today's. If it was asked for before there was a `min_showings`, it has 1.
 - A list's `after` goes by page number, so if the edition is replaced between two replies, the second
   goes on from that number in the new one.
 
